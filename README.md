@@ -1,0 +1,2 @@
+# joinsize
+Signed frequency sketches that estimate the size of a join, under insertions and deletions.
