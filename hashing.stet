@@ -1,0 +1,91 @@
+// Chooses each key's bucket and sign in each row.
+//
+// A key is first reduced to a fingerprint, which is a number modulo the prime 2^61 - 1. Each row
+// then evaluates its own random cubic at that number. The results for any four fingerprints are
+// independent, which is what the error margins rely on, so a cheaper hash can't take its place.
+//
+// Sketches that were built at different times are compared, so these results must never change.
+
+import siphash
+import splitmix
+
+const prime = (1 << 61) - 1
+
+type Residue = Int where 0 <= it < prime
+
+// With 61 bits to choose from, even this many buckets are equally likely to within a part in 2^28.
+pub type Buckets = Int where 1 <= it <= 1 << 32
+pub type Sign = Int where it == 1 or it == -1
+
+// The powers are worked out once for all the rows.
+pub type Fingerprint { x: Residue, squared: Residue, cubed: Residue }
+
+pub type KeyHash { sip_key: [u8; 16], multiplier: Residue }
+
+// The coefficients start with the constant term.
+pub type RowHash { coefficients: [Residue; 4] }
+
+pub data Slot { bucket: Size, sign: Sign }
+
+pub fn KeyHash.new(seed: u64) -> KeyHash {
+  var sip_key = [u8(0); 16]
+  sip_key.store_le64(0, draw(seed, 0))
+  sip_key.store_le64(8, draw(seed, 1))
+  KeyHash { sip_key, multiplier: draw_residue(seed, 2) }
+}
+
+pub fn KeyHash.of_bytes(self, key: [u8]) -> Fingerprint {
+  fingerprint(reduce(siphash.siphash13(@sip_key, 0, key)))
+}
+
+// An Int has more bits than a fingerprint. Taking its remainder would make some pairs of keys
+// collide under every seed, whereas this way a pair collides for at most one of the multipliers.
+pub fn KeyHash.of_int(self, key: Int) -> Fingerprint {
+  bits = u64.wrap(key)
+  fingerprint(reduce(i128(bits >> 32) * @multiplier + (bits & 0xffff_ffff)))
+}
+
+fn fingerprint(x: Residue) -> Fingerprint {
+  squared = reduce(i128(x) * x)
+  Fingerprint { x, squared, cubed: reduce(i128(squared) * x) }
+}
+
+pub fn RowHash.new(seed: u64, row: Size) -> RowHash {
+  first = 4 * (row + 1)  // The first four draws are set aside for the KeyHash.
+  RowHash {
+    coefficients: [
+      draw_residue(seed, first),
+      draw_residue(seed, first + 1),
+      draw_residue(seed, first + 2),
+      draw_residue(seed, first + 3),
+    ],
+  }
+}
+
+// The hash's high bits choose the bucket, and its lowest bit chooses the sign.
+pub inline fn RowHash.slot(self, key: Fingerprint, buckets: Buckets) -> Slot {
+  claim result.bucket < buckets
+
+  [a, b, c, d] = @coefficients
+  hash = reduce(a + i128(b) * key.x + i128(c) * key.squared + i128(d) * key.cubed)
+  Slot { bucket: Int((i128(hash) * buckets) >> 61), sign: 1 - 2 * (hash & 1) }
+}
+
+// Takes the remainder without dividing. Since 2^61 leaves a remainder of 1, the bits above the 61st
+// can be added to those below.
+inline fn reduce(n: i128) -> Residue {
+  require 0 <= n < 1 << 124
+
+  claim result == n % prime
+
+  once = u64(n & prime) + u64(n >> 61)
+  twice = Int(once & prime) + Int(once >> 61)
+  if twice >= prime { twice - prime } else { twice }
+}
+
+// Returns one number of the SplitMix64 sequence that starts at the seed.
+fn draw(seed: u64, position: Int) -> u64 {
+  splitmix.mix(seed +% (u64.wrap(position) +% 1) *% splitmix.increment)
+}
+
+fn draw_residue(seed: u64, position: Int) -> Residue { reduce(draw(seed, position) >> 3) }
