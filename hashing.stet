@@ -25,6 +25,9 @@ pub type KeyHash { sip_key: [u8; 16], multiplier: Residue }
 // The coefficients start with the constant term.
 pub type RowHash { coefficients: [Residue; 4] }
 
+pub KeyHash is Equal
+pub RowHash is Equal
+
 pub data Slot { bucket: Size, sign: Sign }
 
 pub fn KeyHash.new(seed: u64) -> KeyHash {

@@ -1,0 +1,58 @@
+// The rows of counters, and the arithmetic on them.
+
+import ./hashing { Fingerprint, RowHash, Slot }
+
+// How much a key's frequency rises or falls. The lowest Int is left out, as it can't be negated.
+pub type Change = Int where it > Int.min_value()
+
+pub data Row { hash: RowHash, counters: List<Int> } where 1 <= counters.size <= 1 << 32
+
+pub inline fn Row.slot(self, key: Fingerprint) -> Slot { @hash.slot(key, @counters.size) }
+
+// Changes a key's counter in every row. If one would overflow, it returns false and changes none.
+pub fn add_key(edit rows: [Row], key: Fingerprint, change: Change) -> Bool {
+  claim result == every row in old rows { has_room(row, key, change) }
+  claim every at, row in rows {
+    is_moved(old rows[at], row, key, if result { change } else { 0 })
+  }
+
+  // Checking all the rows first would hash the key twice, and take nearly twice as long. Overflow
+  // is rare, so the rows that were done are put back instead, before the caller can see them.
+  for at in 0..rows.size {
+    slot = rows[at].slot(key)
+    rows[at].counters[slot.bucket] = rows[at].counters[slot.bucket].checked_add(
+      slot.sign * change
+    ) else {
+      take_back(edit rows[..at], key, change)
+      return false
+    }
+  }
+
+  true
+}
+
+fn take_back(edit rows: [Row], key: Fingerprint, change: Change) {
+  for edit row in rows {
+    slot = row.slot(key)
+    row.counters[slot.bucket] -= slot.sign * change
+  }
+}
+
+// The claims are written in terms of these definitions. Their arithmetic is exact.
+
+pub spec fn fits(n: Int) -> Bool { Int.min_value() <= n <= Int.max_value() }
+
+pub spec fn has_room(row: Row, key: Fingerprint, change: Int) -> Bool {
+  fits(row.counters[row.slot(key).bucket] + row.slot(key).sign * change)
+}
+
+// Whether the key's counter has moved by the change times its sign, and all else is as it was.
+pub spec fn is_moved(before: Row, after: Row, key: Fingerprint, change: Int) -> Bool {
+  slot = before.slot(key)
+  after.hash == before.hash
+    and after.counters.size == before.counters.size
+    and every bucket, counter in after.counters {
+      counter
+        == before.counters[bucket] + if bucket == slot.bucket { slot.sign * change } else { 0 }
+    }
+}
