@@ -20,8 +20,8 @@ pub type Sketch {
   pub readonly shape: Shape,
   // The number of keys inserted, less the number deleted.
   pub readonly total: Int,
-  key_hash: KeyHash,
-  rows: List<Row>,
+  internal readonly key_hash: KeyHash,
+  internal readonly rows: List<Row>,
 }
   claim @rows.size == @shape.rows
   claim every row in @rows { row.counters.size == @shape.buckets }
@@ -56,28 +56,35 @@ pub fn Sketch.counters(self, row: Size) -> [Int] {
 
 // Inserts a key that's text or bytes.
 pub fn Sketch.insert(edit self, key: [u8], count: Count = 1) fails Overflow {
+  claim @is_updated_from(old self, @key_hash.of_bytes(key), count, succeeds)
+
   @update(@key_hash.of_bytes(key), count)
 }
 
 // Deletes a key that's text or bytes. A sketch can't tell whether the key was ever inserted, and if
 // it wasn't, its frequency becomes negative.
 pub fn Sketch.delete(edit self, key: [u8], count: Count = 1) fails Overflow {
+  claim @is_updated_from(old self, @key_hash.of_bytes(key), -count, succeeds)
+
   @update(@key_hash.of_bytes(key), -count)
 }
 
 // Inserts a key that's a number. The number 42 and the text "42" are different keys.
 pub fn Sketch.insert_int(edit self, key: Int, count: Count = 1) fails Overflow {
+  claim @is_updated_from(old self, @key_hash.of_int(key), count, succeeds)
+
   @update(@key_hash.of_int(key), count)
 }
 
 // Deletes a key that's a number, as `delete` does one that's text.
 pub fn Sketch.delete_int(edit self, key: Int, count: Count = 1) fails Overflow {
+  claim @is_updated_from(old self, @key_hash.of_int(key), -count, succeeds)
+
   @update(@key_hash.of_int(key), -count)
 }
 
 fn Sketch.update(edit self, key: Fingerprint, change: Change) fails Overflow {
-  claim succeeds == (old self).has_room(key, change)
-  claim if succeeds { @is_moved_from(old self, key, change) } else { self == old self }
+  claim @is_updated_from(old self, key, change, succeeds)
 
   total = @total.checked_add(change) else fail Overflow {}
   if not counters.add_key(edit @rows, key, change) { fail Overflow {} }
@@ -85,6 +92,18 @@ fn Sketch.update(edit self, key: Fingerprint, change: Change) fails Overflow {
 }
 
 // The claims are written in terms of these definitions.
+
+// A change is made if and only if there's room for it, and one that's refused changes nothing.
+spec fn Sketch.is_updated_from(
+  self,
+  before: Sketch,
+  key: Fingerprint,
+  change: Int,
+  is_accepted: Bool,
+) -> Bool {
+  is_accepted == before.has_room(key, change)
+    and if is_accepted { @is_moved_from(before, key, change) } else { self == before }
+}
 
 spec fn Sketch.has_room(self, key: Fingerprint, change: Int) -> Bool {
   counters.fits(@total + change) and every row in @rows { counters.has_room(row, key, change) }
