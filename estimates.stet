@@ -1,0 +1,53 @@
+// An estimate, its margin, and whether it can be told from zero.
+
+// The true answer is within `margin` of `value`, with the confidence that was asked for. The margin
+// is infinite if the sketch is too small to give that confidence.
+pub data Interval { value: F64, margin: F64 }
+
+// The label is a case and not a flag, so that noise isn't read as an answer by accident.
+pub type Estimate = about(Interval) | indistinguishable_from_zero(Interval)
+
+pub fn label(value: F64, margin: F64) -> Estimate {
+  claim identical(result.interval(), Interval { value, margin })
+  claim result.is_labeled_correctly()
+
+  // An interval that reaches zero is never passed off as an answer.
+  claim if result is :about(found) { not found.has(0.0) }
+
+  interval = Interval { value, margin }
+  if value.abs() > margin { :about(interval) } else { :indistinguishable_from_zero(interval) }
+}
+
+// Returns the numbers, whatever the label.
+pub fn Estimate.interval(self) -> Interval {
+  match self {
+    :about(interval) | :indistinguishable_from_zero(interval) => interval
+  }
+}
+
+pub fn Interval.low(self) -> F64 { @value - @margin }
+pub fn Interval.high(self) -> F64 { @value + @margin }
+pub fn Interval.has(self, answer: F64) -> Bool { @low() <= answer <= @high() }
+
+pub Interval is Shown {
+  fn text(self) -> Text {
+    if not @margin.is_finite() { return "{@value.to_fixed(0)} ± infinity" }
+
+    // This shows at least two digits of the margin.
+    places = if @margin > 0.0 { (1.0 - @margin.log10().floor()).to_int_clamped(0, 100) } else { 0 }
+    "{@value.to_fixed(places)} ± {@margin.to_fixed(places)}"
+  }
+}
+
+pub Estimate is Shown {
+  fn text(self) -> Text {
+    match self {
+      :about(interval) => interval.text()
+      :indistinguishable_from_zero(interval) => "indistinguishable from zero ({interval})"
+    }
+  }
+}
+
+pub spec fn Estimate.is_labeled_correctly(self) -> Bool {
+  (self is :about(_)) == (@interval().value.abs() > @interval().margin)
+}

@@ -1,0 +1,24 @@
+test label {
+  11.0, 10.0           => :about(_)
+  -11.0, 10.0          => :about(_)
+  1.0, 0.0             => :about(_)
+  9.0, 10.0            => :indistinguishable_from_zero(_)
+  -9.0, 10.0           => :indistinguishable_from_zero(_)
+  10.0, 10.0           => :indistinguishable_from_zero(_)
+  0.0, 0.0             => :indistinguishable_from_zero(_)
+  1e30, F64.infinity() => :indistinguishable_from_zero(_)
+}
+
+test "an interval includes its ends" {
+  interval = Interval { value: 5.0, margin: 2.0 }
+  expect interval.low() == 3.0 and interval.high() == 7.0
+  expect [2.9, 3.0, 7.0, 7.1].map(x => interval.has(x)) == [false, true, true, false]
+}
+
+test "an estimate prints its margin and its label" {
+  expect "{label(12345.6, 789.1)}" == "12346 ± 789"
+  expect "{label(1.2345, 0.0612)}" == "1.234 ± 0.061"
+  expect "{label(-3.0, 40.0)}" == "indistinguishable from zero (-3 ± 40)"
+  expect "{label(0.0, 0.0)}" == "indistinguishable from zero (0 ± 0)"
+  expect "{label(8.0, F64.infinity())}" == "indistinguishable from zero (8 ± infinity)"
+}

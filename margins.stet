@@ -1,0 +1,54 @@
+// Works out how far from the truth the median of the rows can be.
+//
+// Let A and B be two streams' self-join sizes. One row's sum of products is an unbiased estimate of
+// their join's size, and its variance is at most 2AB / buckets (Alon, Gibbons, Matias and Szegedy,
+// 1999; Cormode and Garofalakis, 2005). By Chebyshev's inequality, the chance that a row is off by
+// more than e * sqrt(AB) is then at most 2 / (buckets * e^2). The median is only that far off if at
+// least half of the rows are, and the rows are independent.
+//
+// A risk here is the chance of being off by more than the margin.
+
+// The e above, for which the median has at most this risk.
+pub fn relative_error(rows: Int, buckets: Int, risk: F64) -> F64 {
+  (2.0 / (F64(buckets) * row_risk(rows, risk))).sqrt()
+}
+
+// The margin of an estimate whose error is at most `error` times some true size. That size is
+// itself only estimated, as `scale`, which may be too low by the same fraction. If the fraction is
+// 1 or more, even a scale of zero rules nothing out.
+pub fn margin(scale: F64, error: F64) -> F64 {
+  if error < 1.0 { scale * error / (1.0 - error) } else { F64.infinity() }
+}
+
+// The largest risk that each row can have, if their median is to have at most `risk`.
+fn row_risk(rows: Int, risk: F64) -> F64 {
+  var safe = 0.0, unsafe = 1.0
+  for _ in 0..64 {
+    middle = (safe + unsafe) / 2.0
+    if median_risk(rows, middle) <= risk { safe = middle } else { unsafe = middle }
+  }
+
+  safe
+}
+
+// The chance that at least half of the rows miss, which is the tail of a binomial distribution.
+// It's worked out in logarithms, since with many rows the factors are out of a float's range.
+fn median_risk(rows: Int, miss_chance: F64) -> F64 {
+  (ln_miss, ln_hit) = (miss_chance.ln(), (-miss_chance).log1p())
+  var ln_ways = 0.0, risk = 0.0
+  for hits in 0..=rows / 2 {
+    misses = F64(rows) - F64(hits)
+    risk += (ln_ways + misses * ln_miss + F64(hits) * ln_hit).exp()
+    ln_ways += (misses / F64(hits + 1)).ln()
+  }
+
+  risk
+}
+
+// With an even number of values, this is halfway between the middle two.
+pub fn median(take values: List<F64>) -> F64 {
+  require values.size > 0
+
+  values.sort_by(value => value)
+  (values[(values.size - 1) / 2] + values[values.size / 2]) / 2.0
+}
