@@ -1,5 +1,6 @@
 // The rows of counters, and the arithmetic on them.
 
+import math
 import ./hashing { Fingerprint, RowHash, Slot }
 
 // How much a key's frequency rises or falls. The lowest Int is left out, as it can't be negated.
@@ -36,6 +37,14 @@ fn take_back(edit rows: [Row], key: Fingerprint, change: Change) {
     slot = row.slot(key)
     row.counters[slot.bucket] -= slot.sign * change
   }
+}
+
+// These sums are floats, because they can pass even an i128's range. They're exact while the
+// products add up to less than 2^53, and beyond that their rounding is far below any margin.
+pub fn Row.sum_of_products(self, other: Row) -> F64 {
+  require @counters.size == other.counters.size
+
+  math.sum_of_pairs(@counters, other.counters, (ours, theirs) => F64(ours) * F64(theirs))
 }
 
 // The claims are written in terms of these definitions. Their arithmetic is exact.

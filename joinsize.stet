@@ -3,7 +3,20 @@
 pub module
 
 import ./counters { Change, Row }
+import ./estimates
 import ./hashing { Fingerprint, KeyHash, RowHash }
+import ./margins
+
+// Either `:about(interval)` or `:indistinguishable_from_zero(interval)`.
+pub type Estimate = estimates.Estimate
+
+// A `value` and its `margin`, with the methods `low`, `high` and `has`.
+pub type Interval = estimates.Interval
+
+// The least chance that the true answer is within an estimate's margin.
+pub type Confidence = F64 where 0.0 < it < 1.0
+
+pub const default_confidence: Confidence = 0.99
 
 // A number of rows or of buckets. The limit is the most buckets that the hash can spread keys over.
 pub type Dimension = Int where 1 <= it <= 1 << 32
@@ -14,6 +27,10 @@ pub type Count = Int where it >= 0
 // What two sketches must have in common to be compared. A sketch takes 8 bytes for each bucket in
 // each row, which is 288 KiB by default.
 pub data Shape { seed: u64, rows: Dimension = 9, buckets: Dimension = 4096 }
+
+Shape is Shown {
+  fn text(self) -> Text { "seed {@seed} and {@rows} x {@buckets} counters" }
+}
 
 // A summary of how often each key occurs in a stream.
 pub type Sketch {
@@ -33,6 +50,15 @@ pub data Overflow {}
 
 Overflow is Shown {
   fn text(self) -> Text { "the change would overflow a counter of the sketch" }
+}
+
+// The two sketches don't send a key to the same counters, so comparing them would mean nothing.
+pub data Mismatch { ours: Shape, theirs: Shape }
+
+Mismatch is Shown {
+  fn text(self) -> Text {
+    "the sketches don't match: one has {@ours}, and the other {@theirs}"
+  }
 }
 
 // Returns the sketch of an empty stream.
@@ -89,6 +115,45 @@ fn Sketch.update(edit self, key: Fingerprint, change: Change) fails Overflow {
   total = @total.checked_add(change) else fail Overflow {}
   if not counters.add_key(edit @rows, key, change) { fail Overflow {} }
   @total = total
+}
+
+// Estimates how many pairs the two streams would form on equal keys, which is the sum over the keys
+// of one frequency times the other.
+pub fn Sketch.join_size(
+  self,
+  other: Sketch,
+  confidence: Confidence = default_confidence,
+) -> Estimate fails Mismatch {
+  claim fails == (@shape != other.shape)
+  claim if succeeds { result.is_labeled_correctly() }
+
+  @check_matches(other)
+  error = margins.relative_error(@shape.rows, @shape.buckets, join_risk(confidence))
+  scale = (@median_product(self) * other.median_product(other)).sqrt()
+  estimates.label(@median_product(other), margins.margin(scale, error))
+}
+
+// A join's margin rests on three medians, which share the risk: its own, and each side's self-join.
+fn join_risk(confidence: Confidence) -> F64 { (1.0 - confidence) / 3.0 }
+
+// Estimates how many pairs the stream would form with itself, which is the sum of its squared
+// frequencies.
+pub fn Sketch.self_join_size(self, confidence: Confidence = default_confidence) -> Estimate {
+  claim result.is_labeled_correctly()
+
+  error = margins.relative_error(@shape.rows, @shape.buckets, 1.0 - confidence)
+  size = @median_product(self)
+  estimates.label(size, margins.margin(size, error))
+}
+
+fn Sketch.check_matches(self, other: Sketch) fails Mismatch {
+  if @shape != other.shape { fail Mismatch { ours: @shape, theirs: other.shape } }
+}
+
+fn Sketch.median_product(self, other: Sketch) -> F64 {
+  proved require @shape == other.shape
+
+  margins.median(List.filled_by(@rows.size, at => @rows[at].sum_of_products(other.rows[at])))
 }
 
 // The claims are written in terms of these definitions.

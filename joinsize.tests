@@ -68,3 +68,83 @@ test "an overflow in any row leaves all the rows as they were" {
 
   expect first_full_rows.size == 4
 }
+
+fn sketch_of(frequencies: [(Str, Int)], seed: u64 = 1) -> Sketch {
+  var sketch = Sketch(Shape { seed })
+  for (key, count) in frequencies {
+    if count >= 0 { sketch.insert(key, count) } else { sketch.delete(key, -count) }
+  }
+
+  sketch
+}
+
+test "a few keys give exact sizes" {
+  left = sketch_of([("a", 3), ("b", 4), ("c", 1)])
+  right = sketch_of([("a", 10), ("b", 5), ("d", 2)])
+  expect left.join_size(right) is :about(Interval { value, .. }) and value == 50.0
+  expect right.join_size(left) == left.join_size(right)
+  expect left.self_join_size() is :about(pairs) and pairs.value == 26.0
+}
+
+// These margins were worked out by hand, from the bound in margins.stet.
+test "the margins are the ones that the bound gives" {
+  var left = Sketch(Shape { seed: 1, rows: 1, buckets: 15_000 }), right = copy left
+  left.insert("a", 20)
+  right.insert("a", 30)
+
+  // The error is sqrt(2 / (15,000 * 0.01 / 3)) = 0.2, and 600 * 0.2 / 0.8 = 150.
+  expect left.join_size(right).interval().margin.is_near(150.0, 1e-9)
+
+  // The error is sqrt(2 / (15,000 / 75)) = 0.1, and 400 * 0.1 / 0.9 = 44.4.
+  expect left.self_join_size(1.0 - 1.0 / 75.0).interval().margin.is_near(400.0 / 9.0, 1e-9)
+}
+
+test "a small join of large streams is indistinguishable from zero" {
+  left = sketch_of([("a", 1000), ("shared", 2)])
+  right = sketch_of([("b", 1000), ("shared", 3)])
+  expect left.join_size(right) is :indistinguishable_from_zero(pairs) and pairs.has(6.0)
+}
+
+test "an empty stream joins with nothing" {
+  nothing = Estimate.indistinguishable_from_zero(Interval { value: 0.0, margin: 0.0 })
+  expect sketch_of([]).join_size(sketch_of([("a", 9)])) == nothing
+  expect sketch_of([]).self_join_size() == nothing
+}
+
+test "negative frequencies can give a negative join" {
+  estimate = sketch_of([("a", -30)]).join_size(sketch_of([("a", 30)]))
+  expect estimate is :about(pairs) and pairs.value == -900.0
+}
+
+test "a sketch that's too small vouches for nothing" {
+  var sketch = tiny(1)
+  sketch.insert("a", 100)
+  expect sketch.self_join_size() is :indistinguishable_from_zero(pairs) and pairs.has(1e30)
+}
+
+test "the largest counters can be multiplied" {
+  sketch = sketch_of([("a", most), ("b", -most), ("c", most)])
+  expect sketch.join_size(sketch) is :about(pairs) and pairs.value == 3.0 * F64(most).powi(2)
+}
+
+const our_shape = Shape { seed: 1, rows: 4, buckets: 6 }
+
+// The last has as many counters as ours, laid out another way.
+const other_shapes = [
+  Shape { ..our_shape, seed: 2 },
+  Shape { ..our_shape, rows: 5 },
+  Shape { ..our_shape, buckets: 7 },
+  Shape { ..our_shape, rows: 6, buckets: 4 },
+]
+
+test "sketches with different seeds or sizes aren't compared" {
+  shape = each(other_shapes)
+  expect Sketch(our_shape).join_size(Sketch(shape)) fails Mismatch { ours, theirs }
+    and ours == our_shape
+    and theirs == shape
+}
+
+test "a mismatch says what differs" {
+  expect "{Mismatch { ours: our_shape, theirs: other_shapes[0] }}"
+    == "the sketches don't match: one has seed 1 and 4 x 6 counters, and the other seed 2 and 4 x 6 counters"
+}
