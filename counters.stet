@@ -47,6 +47,16 @@ pub fn Row.sum_of_products(self, other: Row) -> F64 {
   math.sum_of_pairs(@counters, other.counters, (ours, theirs) => F64(ours) * F64(theirs))
 }
 
+// It subtracts before it rounds, so that a small difference between huge counters isn't lost.
+pub fn Row.sum_of_squared_differences(self, other: Row) -> F64 {
+  require @counters.size == other.counters.size
+
+  math.sum_of_pairs(@counters, other.counters, (ours, theirs) => {
+    difference = F64(i128(ours) - theirs)
+    difference * difference
+  })
+}
+
 // The claims are written in terms of these definitions. Their arithmetic is exact.
 
 pub spec fn fits(n: Int) -> Bool { Int.min_value() <= n <= Int.max_value() }

@@ -146,6 +146,32 @@ pub fn Sketch.self_join_size(self, confidence: Confidence = default_confidence) 
   estimates.label(size, margins.margin(size, error))
 }
 
+// Estimates the self-join size divided by the total, which is how often the key of a randomly
+// chosen item occurs. It's 1 if no key repeats, and the total if there's only one key. Returns none
+// unless the total is positive.
+pub fn Sketch.skew(self, confidence: Confidence = default_confidence) -> Estimate? {
+  claim (result is none) == (@total <= 0)
+  claim if result is some(estimate) { estimate.is_labeled_correctly() }
+
+  if @total <= 0 { return none }
+  pairs = @self_join_size(confidence).interval()
+  estimates.label(pairs.value / F64(@total), pairs.margin / F64(@total))
+}
+
+// Estimates the Euclidean distance between the two streams' frequencies. What they have in common
+// cancels exactly, so the margin depends on the distance and not on how large the streams are.
+pub fn Sketch.distance(self, other: Sketch, confidence: Confidence = default_confidence) -> Estimate
+    fails Mismatch {
+  claim fails == (@shape != other.shape)
+  claim if succeeds { result.is_labeled_correctly() }
+
+  @check_matches(other)
+  error = margins.relative_error(@shape.rows, @shape.buckets, 1.0 - confidence)
+  squares = List.filled_by(@rows.size, at => @rows[at].sum_of_squared_differences(other.rows[at]))
+  square = margins.median(squares)
+  estimates.label(square.sqrt(), margins.root_margin(square, error))
+}
+
 fn Sketch.check_matches(self, other: Sketch) fails Mismatch {
   if @shape != other.shape { fail Mismatch { ours: @shape, theirs: other.shape } }
 }

@@ -148,3 +148,34 @@ test "a mismatch says what differs" {
   expect "{Mismatch { ours: our_shape, theirs: other_shapes[0] }}"
     == "the sketches don't match: one has seed 1 and 4 x 6 counters, and the other seed 2 and 4 x 6 counters"
 }
+
+test "skew runs from 1 to the total" {
+  expect sketch_of([("a", 1), ("b", 1), ("c", 1)]).skew()?.interval().value == 1.0
+  expect sketch_of([("a", 3), ("b", 1)]).skew()?.interval().value == 2.5
+  expect sketch_of([("a", 4)]).skew()?.interval().value == 4.0
+  expect sketch_of([]).skew() is none and sketch_of([("a", -1)]).skew() is none
+}
+
+test "distance is Euclidean" {
+  left = sketch_of([("a", 10), ("b", 4), ("same", 1000)])
+  right = sketch_of([("a", 7), ("same", 1000)])
+  expect left.distance(right) is :about(distance) and distance.value == 5.0
+  expect right.distance(left) == left.distance(right)
+  expect left.distance(left) is :indistinguishable_from_zero(distance) and distance.high() == 0.0
+}
+
+test "the margins of distance and skew follow from the self-join's" {
+  empty = Sketch(Shape { seed: 1, rows: 1, buckets: 800 })
+  var sketch = copy empty
+  sketch.insert("a", 30)
+
+  // The error is sqrt(2 / (800 * 0.25)) = 0.1, so a self-join of 900 may really be 1,000.
+  expect sketch.distance(empty, 0.75).interval().high().is_near(1000.0.sqrt(), 1e-9)
+  expect sketch.skew(0.75) is some(skew) and skew.interval().high().is_near(1000.0 / 30.0, 1e-9)
+}
+
+test "distance is right for the largest counters" {
+  huge = sketch_of([("a", most)])
+  expect huge.distance(sketch_of([("a", most - 1)])).interval().value == 1.0
+  expect huge.distance(sketch_of([("a", -most)])).interval().value == 2.0 * F64(most)
+}

@@ -20,6 +20,12 @@ pub fn margin(scale: F64, error: F64) -> F64 {
   if error < 1.0 { scale * error / (1.0 - error) } else { F64.infinity() }
 }
 
+// The margin of the square root of a self-join size. It's the longer side of the root's interval,
+// which is the upper one.
+pub fn root_margin(square: F64, error: F64) -> F64 {
+  (square + margin(square, error)).sqrt() - square.sqrt()
+}
+
 // The largest risk that each row can have, if their median is to have at most `risk`.
 fn row_risk(rows: Int, risk: F64) -> F64 {
   var safe = 0.0, unsafe = 1.0
