@@ -1,0 +1,91 @@
+// Compares the estimates with exact answers, which come from counting every key in a Map.
+
+import joinsize { Estimate, Shape, Sketch }
+
+type Frequencies = Map<Int, Int>
+type Stream = unique_keys | other_keys | strided | zipf | two_heavy_keys | mixed_signs
+
+fn frequencies(stream: Stream) -> Frequencies {
+  Map.of_pairs(List.filled_by(300, i => match stream {
+    :unique_keys => (i, 1)
+    :other_keys => (-1 - i, 2)
+    :strided => (i << 32, 1)
+    :zipf => (i, 3000 / (i + 1))
+    :two_heavy_keys => (i, if i < 2 { 1_000_000 } else { 1 })
+    :mixed_signs => (i, i % 11 - 7)
+  }))
+}
+
+fn exact_join(left: Frequencies, right: Frequencies) -> F64 {
+  var pairs = 0
+  for key, count in left { pairs += count * (right.get(key) else 0) }
+  F64(pairs)
+}
+
+fn exact_distance(left: Frequencies, right: Frequencies) -> F64 {
+  var differences = copy left
+  for key, count in right { differences.get_or_insert(key, 0) -= count }
+  F64(differences.values().sum(difference => difference * difference)).sqrt()
+}
+
+fn sketch_of(counts: Frequencies, shape: Shape, as_text: Bool = false) -> Sketch {
+  var sketch = Sketch(shape)
+  for key, count in counts {
+    if as_text {
+      sketch.insert("key {key}", max(count, 0))
+      sketch.delete("key {key}", max(-count, 0))
+    } else {
+      sketch.insert_int(key, max(count, 0))
+      sketch.delete_int(key, max(-count, 0))
+    }
+  }
+
+  sketch
+}
+
+fn is_miss(estimate: Estimate, truth: F64) -> Int { Int(not estimate.interval().has(truth)) }
+
+test "a margin with 99% confidence misses at most one time in 100" {
+  left = frequencies(each(Stream.all))
+  right = frequencies(each(Stream.other_keys, :zipf))
+  var join_misses = 0, self_join_misses = 0, distance_misses = 0
+  for seed in 0..100 {
+    shape = Shape { seed: u64(seed), rows: 5, buckets: 256 }
+    as_text = seed % 2 == 0
+    (ours, theirs) = (sketch_of(left, shape, as_text), sketch_of(right, shape, as_text))
+    join = ours.join_size(theirs)
+    expect join.interval().margin.is_finite()
+    join_misses += is_miss(join, exact_join(left, right))
+    self_join_misses += is_miss(ours.self_join_size(), exact_join(left, left))
+    distance_misses += is_miss(ours.distance(theirs), exact_distance(left, right))
+  }
+
+  expect join_misses <= 1 and self_join_misses <= 1 and distance_misses <= 1
+}
+
+// The margins are cautious, so a weak hash could pass the test above. This one checks what they
+// rest on. For n keys that each occur once in both streams, a row's variance is 2n(n - 1) /
+// buckets.
+test "one row is unbiased, and has the variance that the margins assume" {
+  counts = frequencies(each(Stream.unique_keys, :strided))
+  as_text = each(false, true)
+  errors = List.filled_by(1000, seed => {
+    sketch = sketch_of(counts, Shape { seed: u64(seed), rows: 1, buckets: 64 }, as_text)
+    sketch.self_join_size().interval().value - 300.0
+  })
+
+  variance = 2.0 * 300.0 * 299.0 / 64.0
+  expect (errors.sum() / 1000.0).abs() < 4.0 * (variance / 1000.0).sqrt()
+  expect (errors.sum(error => error * error) / 1000.0 / variance).is_near(1.0, 0.25)
+}
+
+// In each row, the two heavy keys collide one time in 64, and that row is then off by 100%.
+test "the median outvotes a row in which heavy keys collide" {
+  counts = frequencies(:two_heavy_keys)
+  count_wild = [1, 7].map(rows => List.filled_by(400, seed => seed).count(seed => {
+    sketch = sketch_of(counts, Shape { seed: u64(seed), rows, buckets: 64 })
+    not (sketch.self_join_size().interval().value / exact_join(counts, counts)).is_near(1.0, 0.01)
+  }))
+
+  expect count_wild[0] > 0 and count_wild[1] == 0
+}
