@@ -21,12 +21,30 @@ pub const default_confidence: Confidence = 0.99
 // A number of rows or of buckets. The limit is the most buckets that the hash can spread keys over.
 pub type Dimension = Int where 1 <= it <= 1 << 32
 
+// A margin as a share of the largest that a join could be.
+pub type Fraction = F64 where 0.0 < it <= 1.0
+
 // How many copies of a key to insert or delete.
 pub type Count = Int where it >= 0
 
 // What two sketches must have in common to be compared. A sketch takes 8 bytes for each bucket in
 // each row, which is 288 KiB by default.
-pub data Shape { seed: u64, rows: Dimension = 9, buckets: Dimension = 4096 }
+pub data Shape { seed: u64, rows: Dimension = default_rows, buckets: Dimension = 4096 }
+
+const default_rows = 9
+
+// Returns the shape with the fewest buckets for which a join's margin is at most `fraction` times
+// sqrt(A * B), where A and B are the two estimated self-join sizes. Returns none if that takes more
+// buckets than a row can have.
+pub fn Shape.for_margin(
+  seed: u64,
+  fraction: Fraction,
+  confidence: Confidence = default_confidence,
+  rows: Dimension = default_rows,
+) -> Shape? {
+  needed = try margins.buckets_needed(rows, fraction, join_risk(confidence)).to_int()
+  Shape { seed, rows, buckets: try Dimension.of(needed) }
+}
 
 Shape is Shown {
   fn text(self) -> Text { "seed {@seed} and {@rows} x {@buckets} counters" }

@@ -179,3 +179,22 @@ test "distance is right for the largest counters" {
   expect huge.distance(sketch_of([("a", most - 1)])).interval().value == 1.0
   expect huge.distance(sketch_of([("a", -most)])).interval().value == 2.0 * F64(most)
 }
+
+// With one key that occurs once, both self-join sizes are 1.
+fn margin_fraction(shape: Shape, confidence: Confidence) -> F64 {
+  var sketch = Sketch(shape)
+  sketch.insert("a")
+  sketch.join_size(sketch, confidence).interval().margin
+}
+
+test "a shape that's chosen for a margin gives it, with no bucket to spare" {
+  (fraction, confidence, rows) = (each(0.03, 0.3, 1.0), each(0.5, 0.99, 0.9999), each(4, 9))
+  shape = Shape.for_margin(7, fraction, confidence, rows) else panic("the margin is within reach")
+  expect shape.seed == 7 and shape.rows == rows
+  expect margin_fraction(shape, confidence) <= fraction
+  expect margin_fraction(Shape { ..shape, buckets: shape.buckets - 1 }, confidence) > fraction
+}
+
+test "no shape gives a margin that's too fine" {
+  expect Shape.for_margin(7, each(1e-5, 1e-300)) is none
+}

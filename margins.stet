@@ -26,6 +26,13 @@ pub fn root_margin(square: F64, error: F64) -> F64 {
   (square + margin(square, error)).sqrt() - square.sqrt()
 }
 
+// How many buckets bring a margin down to this fraction of its scale. It undoes `margin` and then
+// `relative_error`.
+pub fn buckets_needed(rows: Int, fraction: F64, risk: F64) -> F64 {
+  error = fraction / (1.0 + fraction)
+  (2.0 / (error * error * row_risk(rows, risk))).ceil()
+}
+
 // The largest risk that each row can have, if their median is to have at most `risk`.
 fn row_risk(rows: Int, risk: F64) -> F64 {
   var safe = 0.0, unsafe = 1.0
