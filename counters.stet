@@ -39,6 +39,26 @@ fn take_back(edit rows: [Row], key: Fingerprint, change: Change) {
   }
 }
 
+pub fn Row.can_add(self, other: Row) -> Bool {
+  require @counters.size == other.counters.size
+
+  claim result == every at, counter in @counters { fits(counter + other.counters[at]) }
+
+  for at, counter in @counters {
+    if counter.checked_add(other.counters[at]) is none { return false }
+  }
+
+  true
+}
+
+pub fn Row.add(edit self, other: Row) {
+  proved require @counters.size == other.counters.size and @can_add(other)
+
+  claim is_sum(old self, other, self)
+
+  for at in 0..@counters.size { @counters[at] += other.counters[at] }
+}
+
 // These sums are floats, because they can pass even an i128's range. They're exact while the
 // products add up to less than 2^53, and beyond that their rounding is far below any margin.
 pub fn Row.sum_of_products(self, other: Row) -> F64 {
@@ -74,4 +94,10 @@ pub spec fn is_moved(before: Row, after: Row, key: Fingerprint, change: Int) -> 
       counter
         == before.counters[bucket] + if bucket == slot.bucket { slot.sign * change } else { 0 }
     }
+}
+
+pub spec fn is_sum(before: Row, other: Row, after: Row) -> Bool {
+  after.hash == before.hash
+    and after.counters.size == before.counters.size
+    and every at, counter in after.counters { counter == before.counters[at] + other.counters[at] }
 }

@@ -135,6 +135,22 @@ fn Sketch.update(edit self, key: Fingerprint, change: Change) fails Overflow {
   @total = total
 }
 
+// Adds another sketch's stream to this one's, so that a table can be sketched in parts.
+pub fn Sketch.merge(edit self, other: Sketch) fails Mismatch | Overflow {
+  claim (fails Mismatch) == (old @shape != other.shape)
+  claim succeeds == (old @shape == other.shape and (old self).has_room_for_all(other))
+  claim if succeeds { @is_sum_of(old self, other) } else { self == old self }
+
+  @check_matches(other)
+  total = @total.checked_add(other.total) else fail Overflow {}
+  for at, row in @rows {
+    if not row.can_add(other.rows[at]) { fail Overflow {} }
+  }
+
+  for at in 0..@rows.size { @rows[at].add(other.rows[at]) }
+  @total = total
+}
+
 // Estimates how many pairs the two streams would form on equal keys, which is the sum over the keys
 // of one frequency times the other.
 pub fn Sketch.join_size(
@@ -223,4 +239,19 @@ spec fn Sketch.is_moved_from(self, before: Sketch, key: Fingerprint, change: Int
     and @key_hash == before.key_hash
     and @total == before.total + change
     and every at, row in @rows { counters.is_moved(before.rows[at], row, key, change) }
+}
+
+spec fn Sketch.has_room_for_all(self, other: Sketch) -> Bool {
+  counters.fits(@total + other.total) and every at, row in @rows {
+    every bucket, counter in row.counters {
+      counters.fits(counter + other.rows[at].counters[bucket])
+    }
+  }
+}
+
+spec fn Sketch.is_sum_of(self, before: Sketch, other: Sketch) -> Bool {
+  @shape == before.shape
+    and @key_hash == before.key_hash
+    and @total == before.total + other.total
+    and every at, row in @rows { counters.is_sum(before.rows[at], other.rows[at], row) }
 }

@@ -198,3 +198,29 @@ test "a shape that's chosen for a margin gives it, with no bucket to spare" {
 test "no shape gives a margin that's too fine" {
   expect Shape.for_margin(7, each(1e-5, 1e-300)) is none
 }
+
+test "merging the parts gives the sketch of the whole" (seed: u64, keys: List<(Text, u32, Bool)>) {
+  var whole = tiny(seed), parts = [tiny(seed), tiny(seed)]
+  for (key, count, is_second) in keys {
+    whole.insert(key, count)
+    parts[Int(is_second)].insert(key, count)
+  }
+
+  var merged = copy parts[0]
+  merged.merge(parts[1])
+  expect merged == whole
+}
+
+test "sketches with different seeds or sizes aren't merged" {
+  var sketch = Sketch(our_shape), other = Sketch(each(other_shapes))
+  other.insert("a")
+  expect sketch.merge(other) fails Mismatch { .. }
+  expect sketch == Sketch(our_shape)
+}
+
+test "a merge that would overflow a counter or the total changes nothing" {
+  var sketch = sketch_of(each([("a", most), ("b", -most)], [("b", most), ("c", 0)]))
+  before = copy sketch
+  expect sketch.merge(sketch_of([("a", 2), ("d", 5)])) fails Overflow {}
+  expect sketch == before
+}
