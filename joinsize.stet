@@ -2,6 +2,7 @@
 
 pub module
 
+import bytes { Bytes }
 import ./counters { Change, Row }
 import ./estimates
 import ./hashing { Fingerprint, KeyHash, RowHash }
@@ -46,6 +47,8 @@ pub fn Shape.for_margin(
   Shape { seed, rows, buckets: try Dimension.of(needed) }
 }
 
+pub Shape is Bytes
+
 Shape is Shown {
   fn text(self) -> Text { "seed {@seed} and {@rows} x {@buckets} counters" }
 }
@@ -60,6 +63,10 @@ pub type Sketch {
 }
   claim @rows.size == @shape.rows
   claim every row in @rows { row.counters.size == @shape.buckets }
+
+  // So sketches with the same shape send each key to the same counters.
+  claim @key_hash == KeyHash.new(@shape.seed)
+  claim every at, row in @rows { row.hash == RowHash.new(@shape.seed, at) }
 
 pub Sketch is Equal
 
@@ -214,6 +221,30 @@ fn Sketch.median_product(self, other: Sketch) -> F64 {
   proved require @shape == other.shape
 
   margins.median(List.filled_by(@rows.size, at => @rows[at].sum_of_products(other.rows[at])))
+}
+
+// What's saved of a sketch. The hashes are made again from the seed.
+pub data Saved is Bytes { shape: Shape, total: Int, counters: List<List<Int>> }
+
+pub Sketch is StandIn {
+  fn stand_in(self) -> Saved {
+    Saved { shape: @shape, total: @total, counters: @rows.map(row => row.counters) }
+  }
+
+  rejection = "must have as many rows and buckets as its shape says"
+
+  fn from_stand_in(take saved: Saved) -> Sketch? {
+    Saved { shape, total, counters: saved_rows } = take saved
+    if saved_rows.size != shape.rows or saved_rows.any(row => row.size != shape.buckets) {
+      return none
+    }
+
+    rows = List.filled_by(shape.rows, at => {
+      Row { hash: RowHash.new(shape.seed, at), counters: saved_rows[at] }
+    })
+
+    Sketch { shape, total, key_hash: KeyHash.new(shape.seed), rows }
+  }
 }
 
 // The claims are written in terms of these definitions.

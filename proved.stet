@@ -35,6 +35,11 @@ pub fn insert_all_then_delete_all(edit sketch: Sketch, inserted: [Entry], delete
   }
 }
 
+// A sketch that's saved and then loaded is the same sketch.
+pub proof fn loads_as_saved(sketch: Sketch) {
+  claim Sketch.from_stand_in(sketch.stand_in()) == sketch
+}
+
 fn insert(edit sketch: Sketch, entry: Entry) {
   match entry.key {
     :bytes(key) => sketch.insert(key, entry.count)
