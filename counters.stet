@@ -21,21 +21,25 @@ pub fn add_key(edit rows: [Row], key: Fingerprint, change: Change) -> Bool {
   // is rare, so the rows that were done are put back instead, before the caller can see them.
   for at in 0..rows.size {
     slot = rows[at].slot(key)
-    rows[at].counters[slot.bucket] = rows[at].counters[slot.bucket].checked_add(
-      slot.sign * change
-    ) else {
+    moved = rows[at].counters[slot.bucket].checked_add(slot.sign * change) else {
       take_back(edit rows[..at], key, change)
       return false
     }
+
+    rows[at].counters[slot.bucket] = moved
   }
 
   true
 }
 
 fn take_back(edit rows: [Row], key: Fingerprint, change: Change) {
-  for edit row in rows {
-    slot = row.slot(key)
-    row.counters[slot.bucket] -= slot.sign * change
+  proved require every row in rows { has_room(row, key, -change) }
+
+  claim every at, row in rows { is_moved(old rows[at], row, key, -change) }
+
+  for at in 0..rows.size {
+    slot = rows[at].slot(key)
+    rows[at].counters[slot.bucket] -= slot.sign * change
   }
 }
 

@@ -2,6 +2,8 @@
 
 pub module
 
+must not panic
+
 import bytes { Bytes }
 import ./counters { Change, Row }
 import ./estimates
