@@ -1,0 +1,44 @@
+// Sketches two streams of millions of keys, checks the estimates, and prints how long it all took.
+
+import bytes
+import joinsize { Estimate, Shape, Sketch }
+
+const key_count = 2_000_000
+
+fn check(name: Str, estimate: Estimate, truth: F64) {
+  Console.print("{name}: {estimate}, and exactly {truth}")
+  if not (estimate is :about(interval) and interval.has(truth)) { panic("{name} is wrong") }
+}
+
+fn timed<E>(name: Str, calls: Int, work: fn() fails E) fails E {
+  start = Clock.monotonic()
+  work()
+  nanoseconds = (Clock.monotonic() - start).float_seconds() * 1e9 / F64(calls)
+  Console.print("{name}: {nanoseconds.to_fixed(0)} ns each")
+}
+
+fn main() {
+  shape = Shape { seed: 1 }
+  var left = Sketch(shape), right = Sketch(shape), names = Sketch(shape)
+
+  // Half of each side's keys are in the other.
+  timed("insert_int", key_count, () => {
+    for key in 0..key_count { left.insert_int(key, 1000) }
+  })
+
+  for key in 0..key_count { right.insert_int(key + key_count / 2, 2000) }
+
+  keys = List.filled_by(key_count, number => "customer-{number}")
+  timed("insert", key_count, () => {
+    for key in keys { names.insert(key) }
+  })
+
+  pairs = F64(key_count / 2) * 1000.0 * 2000.0
+  timed("join_size", 1, () => check("join", left.join_size(right), pairs))
+  check("self-join", names.self_join_size(), F64(key_count))
+  check("distance", left.distance(right), (F64(key_count / 2) * (1e6 + 1e6 + 4e6)).sqrt())
+
+  var loaded = bytes.try_decode<Sketch>(bytes.encode(names)) else panic("it didn't load")
+  for key in reverse keys { loaded.delete(key) }
+  if loaded != Sketch(shape) { panic("deleting every key left something behind") }
+}
