@@ -20,3 +20,13 @@
 5. The true answer is within the margin at least as often as the confidence says.
 6. The same seed, size and keys give the same counters, in any order, on any machine and in every
    release.
+
+## Other rules that a user would notice
+- A key that was never inserted can be deleted, and its frequency is then negative.
+- Overflow is judged one call at a time. With counters near their limit, a deletion can be refused
+  if other changes came after its insertion. Deleting in reverse order always works.
+- Keys are compared byte for byte. A key of several columns has to be joined by the caller, in a way
+  that keeps ("ab", "c") apart from ("a", "bc").
+- An estimate isn't clamped, so a join's value or an interval's low end can be negative even if
+  nothing was deleted.
+- With an even number of rows, the median is halfway between the middle two.

@@ -1,2 +1,86 @@
 # joinsize
-Signed frequency sketches that estimate the size of a join, under insertions and deletions.
+Estimates how many rows a join would have, without running it. Each table feeds its keys into a
+sketch of a fixed size, 288 KiB by default, and can delete them again. Two sketches then give the size
+of their join and the distance between their frequencies, and one gives its table's skew. Every
+estimate comes with an error margin. The method is known as Fast-AGMS.
+
+Add it to your program with `stet add PATH_TO_THIS_FOLDER local/joinsize`.
+
+```stet
+import local/joinsize { Shape, Sketch }
+
+fn main() {
+  shape = Shape { seed: 2027 }  // Both sides need the same seed and size.
+  var orders = Sketch(shape), visits = Sketch(shape)
+  orders.insert("ann", count: 30)
+  orders.insert("bo")
+  orders.delete("bo")
+  visits.insert("ann", count: 200)
+  visits.insert("cy", count: 50)
+
+  match orders.join_size(visits) {
+    :about(pairs) => Console.print("{pairs} rows")  // This prints "6000 ± 398 rows".
+    :indistinguishable_from_zero(pairs) => Console.print("at most {pairs.high()} rows")
+  }
+}
+```
+
+demo/main.stet is a longer example, which `stet run demo/main.stet` builds and runs.
+
+## Calls
+| Call | What it does | Fails with |
+|-|-|-|
+| `Sketch(Shape { seed, rows, buckets })` | Makes an empty sketch, by default with 9 rows of 4,096 buckets | |
+| `Shape.for_margin(seed, 0.02)` | Chooses the buckets for a margin of 2% (see below), or returns none if there would be over 2^32 | |
+| `insert(key, count)`, `delete(key, count)` | Adds or removes copies of a key that's text or bytes. The count is 1 by default, and can't be negative | `Overflow` |
+| `insert_int`, `delete_int` | The same for an Int. The keys 42 and "42" are different | `Overflow` |
+| `merge(other)` | Adds another sketch's stream, so that a table can be sketched in parts | `Mismatch`, `Overflow` |
+| `join_size(other)` | Estimates the number of pairs with equal keys | `Mismatch` |
+| `self_join_size()` | Estimates the sum of the squared frequencies | |
+| `skew()` | Estimates how often a random item's key occurs, which is 1 if no key repeats. It's none unless the total is positive | |
+| `distance(other)` | Estimates the Euclidean distance between the frequencies | `Mismatch` |
+| `shape`, `total`, `counters(row)` | The seed and size, the exact number of insertions less deletions, and one row's counters | |
+| `bytes.encode(sketch)`, `bytes.try_decode<Sketch>(saved)` | Saves and loads a sketch, after `import bytes`. There's no checksum | |
+
+An estimate is `:about(interval)`, or `:indistinguishable_from_zero(interval)` if it's no further
+from zero than its margin. An interval has a `value` and a `margin`, which are floats, and the methods
+`low()`, `high()` and `has(x)`. `estimate.interval()` returns it whatever the label.
+
+With the default shape, an insertion took 60 to 110 ns and a join's estimate about 0.1 ms, on one core
+of a Xeon server.
+
+## Margins
+The true answer is within the margin for at least 99% of seeds. For another level, pass an estimate
+`confidence: 0.9`, or any number between 0 and 1. The bound holds however skewed the keys are, so
+the real error is usually far smaller. margins.stet has the reasoning.
+
+- **A join's margin is a share of sqrt(A × B),** where A and B are the two self-join sizes, and not
+  of the join's own size. It's 6.4% with the default shape, and four times the buckets about halve
+  it. So a small join of large or skewed tables is indistinguishable from zero, and `high()` is then
+  the number to plan with.
+- **A sketch that's too small for the confidence has an infinite margin.** With the default rows and
+  confidence, a join needs at least 15 buckets.
+- **The keys mustn't depend on the seed.** If someone might choose keys to mislead you, pick the seed
+  at random and keep it, and the sketches, from them.
+
+## What's proved
+- Deleting the keys that were inserted, in any order, restores every counter and the total, provided
+  that no call is refused. A deletion straight after its insertion is never refused.
+- An insertion or a deletion moves one counter in each row by its count, and a merge adds the
+  matching counters. A change is refused as an overflow exactly when a counter or the total wouldn't
+  fit in 64 bits, and a refused change leaves the sketch as it was.
+- `join_size`, `distance` and `merge` fail with `Mismatch` exactly when the seeds or sizes differ.
+  Sketches that match use the same hashes.
+- An estimate is labeled `:about` exactly when it's further from zero than its margin.
+- Rebuilding a sketch from its saved fields gives the same sketch.
+- No call panics, given arguments in their stated ranges and enough memory.
+
+## What's only tested
+- The estimates' values and margins, and how often the margins hold. They're compared with exact
+  counts of uniform, skewed and signed streams over many seeds, and of two million keys with one seed.
+- That the hashes spread keys evenly, and still give the results that saved sketches rely on.
+- `Shape.for_margin`, the printed forms, and the trip through bytes.
+
+A negative count, or a size, row or confidence that's out of range, is a mistake in the calling
+program, and is checked at run time. Use `Count.of`, `Dimension.of` or `Confidence.of` on a number
+that comes from outside.
