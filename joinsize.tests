@@ -224,3 +224,15 @@ test "a merge that would overflow a counter or the total changes nothing" {
   expect sketch.merge(sketch_of([("a", 2), ("d", 5)])) fails Overflow {}
   expect sketch == before
 }
+
+test "more confidence widens the margin, up to the ends of its range" {
+  sketch = sketch_of([("a", 5)])
+  levels: List<Confidence> = [1e-300, 0.5, 0.99, 1.0 - F64.epsilon() / 2.0]
+  joins = levels.map(level => sketch.join_size(sketch, level).interval().margin)
+  self_joins = levels.map(level => sketch.self_join_size(level).interval().margin)
+  for widths in [joins, self_joins] { expect 0.0 < widths[0] < widths[1] < widths[2] < widths[3] }
+}
+
+test "an overflow says what happened" {
+  expect "{Overflow {}}" == "the change would overflow a counter of the sketch"
+}
