@@ -1,4 +1,5 @@
 import bytes
+import codec
 import joinsize { Saved, Shape, Sketch }
 
 test "a saved sketch loads, and carries on as the original would" (seed: u64, keys: List<Text>) {
@@ -40,4 +41,42 @@ test "keys go to the counters that they always have" {
   expect sketch.counters(0) == [-1100, 0, -9999, 0, 10]
   expect sketch.counters(1) == [10_000, 0, 1011, 0, 100]
   expect sketch.counters(2) == [0, 9900, -1000, -11, 0]
+}
+
+// These came from a separate implementation too.
+test "long keys, a seed of 64 bits and late rows give the counters that they always have" {
+  var sketch = Sketch(Shape { seed: 0xfedc_ba98_7654_3210, rows: 300, buckets: 4 })
+  folder = "https://example.com/" + "a/".repeat(500)
+  sketch.insert("{folder}1")
+  sketch.insert("{folder}2", 10)
+  sketch.insert([0xff, 0, 0x80, 0x20], 100)
+  sketch.insert("Été ", 1000)
+  sketch.insert_int(Int.min_value(), 10_000)
+  sketch.insert_int(Int.max_value(), 100_000)
+  expect sketch.counters(0) == [-99_990, 10_000, 0, -1101]
+  expect sketch.counters(8) == [100_000, -10_000, -909, 0]
+  expect sketch.counters(9) == [10_001, 99_990, 0, -900]
+  expect sketch.counters(64) == [10, 101_000, -101, 10_000]
+  expect sketch.counters(299) == [110_010, -999, 0, 100]
+}
+
+test "keys go to the buckets that they always have, in a row of a million" {
+  var sketch = Sketch(Shape { seed: u64.max_value(), rows: 2, buckets: 1_000_003 })
+  sketch.insert("apple")
+  sketch.insert_int(42, 10)
+  expect sketch.counters(0)[584_256] == -1 and sketch.counters(0)[974_601] == 10
+  expect sketch.counters(1)[99_321] == -10 and sketch.counters(1)[177_740] == -1
+}
+
+// The first release wrote these bytes.
+const old_sketch_hex =
+  "83d103e5442d9662e903f20300000000e9030000de03000083c502af99e9ec03021f1032547698badcfe39dd03"
+
+test "a sketch that an earlier release saved still loads, and its keys can be deleted" {
+  saved = codec.from_hex(old_sketch_hex) else panic("it's hex")
+  var sketch = bytes.try_decode<Sketch>(saved) else panic("it didn't load")
+  expect sketch.total == -990
+  sketch.delete("apple", 10)
+  sketch.insert_int(42, 1000)
+  expect sketch == Sketch(Shape { seed: 0xfedc_ba98_7654_3210, rows: 2, buckets: 3 })
 }
