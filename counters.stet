@@ -8,7 +8,7 @@ pub type Change = Int where it > Int.min_value()
 
 pub data Row { hash: RowHash, counters: List<Int> } where 1 <= counters.size <= 1 << 32
 
-pub inline fn Row.slot(self, key: Fingerprint) -> Slot { @hash.slot(key, @counters.size) }
+inline fn Row.slot(self, key: Fingerprint) -> Slot { @hash.slot(key, @counters.size) }
 
 // Changes a key's counter in every row. If one would overflow, it returns false and changes none.
 pub fn add_key(edit rows: [Row], key: Fingerprint, change: Change) -> Bool {
@@ -85,13 +85,17 @@ pub fn Row.sum_of_squared_differences(self, other: Row) -> F64 {
 
 pub spec fn fits(n: Int) -> Bool { Int.min_value() <= n <= Int.max_value() }
 
+// The claims don't call `Row.slot`, so that a slip there can't change them too.
+pub spec fn slot_in(row: Row, key: Fingerprint) -> Slot { row.hash.slot(key, row.counters.size) }
+
 pub spec fn has_room(row: Row, key: Fingerprint, change: Int) -> Bool {
-  fits(row.counters[row.slot(key).bucket] + row.slot(key).sign * change)
+  slot = slot_in(row, key)
+  fits(row.counters[slot.bucket] + slot.sign * change)
 }
 
 // Whether the key's counter has moved by the change times its sign, and all else is as it was.
 pub spec fn is_moved(before: Row, after: Row, key: Fingerprint, change: Int) -> Bool {
-  slot = before.slot(key)
+  slot = slot_in(before, key)
   after.hash == before.hash
     and after.counters.size == before.counters.size
     and every bucket, counter in after.counters {

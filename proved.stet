@@ -72,7 +72,7 @@ spec fn differs_by(start: Sketch, now: Sketch, inserted: [Entry], deleted: [Entr
 // What inserting these entries adds to one counter.
 spec fn effect(hash: KeyHash, row: Row, bucket: Int, entries: [Entry]) -> Int {
   entries.sum(entry => {
-    slot = row.slot(fingerprint(hash, entry.key))
+    slot = counters.slot_in(row, fingerprint(hash, entry.key))
     if slot.bucket == bucket { slot.sign * entry.count } else { 0 }
   })
 }
