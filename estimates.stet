@@ -51,3 +51,7 @@ pub Estimate is Shown {
 pub spec fn Estimate.is_labeled_correctly(self) -> Bool {
   (self is :about(_)) == (@interval().value.abs() > @interval().margin)
 }
+
+pub spec fn Estimate.reports(self, value: F64, margin: F64) -> Bool {
+  identical(@interval(), Interval { value, margin })
+}

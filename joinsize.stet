@@ -169,6 +169,11 @@ pub fn Sketch.join_size(
 ) -> Estimate fails Mismatch {
   claim fails == (@shape != other.shape)
   claim if succeeds { result.is_labeled_correctly() }
+  claim if succeeds {
+    largest = (@median_of_products(self) * other.median_of_products(other)).sqrt()
+    margin = margins.margin(largest, @error_at((1.0 - confidence) / 3.0))
+    result.reports(@median_of_products(other), margin)
+  }
 
   @check_matches(other)
   error = margins.relative_error(@shape.rows, @shape.buckets, join_risk(confidence))
@@ -182,7 +187,10 @@ fn join_risk(confidence: Confidence) -> F64 { (1.0 - confidence) / 3.0 }
 // Estimates how many pairs the stream would form with itself, which is the sum of its squared
 // frequencies.
 pub fn Sketch.self_join_size(self, confidence: Confidence = default_confidence) -> Estimate {
+  spec median = @median_of_products(self)
+
   claim result.is_labeled_correctly()
+  claim result.reports(median, margins.margin(median, @error_at(1.0 - confidence)))
 
   error = margins.relative_error(@shape.rows, @shape.buckets, 1.0 - confidence)
   size = @median_product(self)
@@ -195,6 +203,10 @@ pub fn Sketch.self_join_size(self, confidence: Confidence = default_confidence) 
 pub fn Sketch.skew(self, confidence: Confidence = default_confidence) -> Estimate? {
   claim (result is none) == (@total <= 0)
   claim if result is some(estimate) { estimate.is_labeled_correctly() }
+  claim if result is some(estimate) {
+    Interval { value, margin } = @self_join_size(confidence).interval()
+    estimate.reports(value / F64(@total), margin / F64(@total))
+  }
 
   if @total <= 0 { return none }
   pairs = @self_join_size(confidence).interval()
@@ -207,6 +219,10 @@ pub fn Sketch.distance(self, other: Sketch, confidence: Confidence = default_con
     fails Mismatch {
   claim fails == (@shape != other.shape)
   claim if succeeds { result.is_labeled_correctly() }
+  claim if succeeds {
+    median = @median_of_squared_differences(other)
+    result.reports(median.sqrt(), margins.root_margin(median, @error_at(1.0 - confidence)))
+  }
 
   @check_matches(other)
   error = margins.relative_error(@shape.rows, @shape.buckets, 1.0 - confidence)
@@ -221,6 +237,8 @@ fn Sketch.check_matches(self, other: Sketch) fails Mismatch {
 
 fn Sketch.median_product(self, other: Sketch) -> F64 {
   proved require @shape == other.shape
+
+  claim identical(result, @median_of_products(other))
 
   margins.median(List.filled_by(@rows.size, at => @rows[at].sum_of_products(other.rows[at])))
 }
@@ -287,4 +305,23 @@ spec fn Sketch.is_sum_of(self, before: Sketch, other: Sketch) -> Bool {
     and @key_hash == before.key_hash
     and @total == before.total + other.total
     and every at, row in @rows { counters.is_sum(before.rows[at], other.rows[at], row) }
+}
+
+// This is the brief's estimate: multiply matching counters, and take the median across the rows.
+spec fn Sketch.median_of_products(self, other: Sketch) -> F64 {
+  require @shape == other.shape
+
+  margins.median_of(range_list(0, @shape.rows).map(at => @rows[at].sum_of_products(other.rows[at])))
+}
+
+spec fn Sketch.median_of_squared_differences(self, other: Sketch) -> F64 {
+  require @shape == other.shape
+
+  margins.median_of(range_list(0, @shape.rows)
+    .map(at => { @rows[at].sum_of_squared_differences(other.rows[at]) }))
+}
+
+// A margin is worked out for the rows and buckets that the sketch really has.
+spec fn Sketch.error_at(self, risk: F64) -> F64 {
+  margins.relative_error(@rows.size, @rows[0].counters.size, risk)
 }

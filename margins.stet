@@ -62,6 +62,39 @@ fn median_risk(rows: Int, miss_chance: F64) -> F64 {
 pub fn median(take values: List<F64>) -> F64 {
   require values.size > 0
 
+  claim identical(result, median_of(old values))
+
   values.sort_by(value => value)
   (values[(values.size - 1) / 2] + values[values.size / 2]) / 2.0
+}
+
+// However wild a minority of the rows are, they can't pull the middle out of the others' range.
+// Every margin rests on this.
+pub proof fn minority_is_outvoted(values: [F64], low: F64, high: F64) {
+  require 2 * values.count(value => low <= value <= high) > values.size
+
+  claim low <= middle_two(values).0 <= middle_two(values).1 <= high
+
+  // A majority has a member at or before the middle, and one at or after it.
+  sorted = values.sorted_by(value => value)
+  prove sorted.count(value => low <= value <= high) == values.count(value => low <= value <= high)
+  prove sorted[..(values.size + 1) / 2].count(value => low <= value <= high) > 0
+  prove sorted[values.size / 2..].count(value => low <= value <= high) > 0
+}
+
+// The claims are written in terms of these definitions.
+
+pub spec fn median_of(values: [F64]) -> F64 {
+  require values.size > 0
+
+  (lower, upper) = middle_two(values)
+  (lower + upper) / 2.0
+}
+
+// With an odd number of values, these are the same one.
+spec fn middle_two(values: [F64]) -> (F64, F64) {
+  require values.size > 0
+
+  sorted = values.sorted_by(value => value)
+  (sorted[(values.size - 1) / 2], sorted[values.size / 2])
 }
