@@ -44,7 +44,7 @@ fn take_back(edit rows: [Row], key: Fingerprint, change: Change) {
 }
 
 pub fn Row.can_add(self, other: Row) -> Bool {
-  require @counters.size == other.counters.size
+  proved require lines_up(self, other)
 
   claim result == every at, counter in @counters { fits(counter + other.counters[at]) }
 
@@ -56,7 +56,7 @@ pub fn Row.can_add(self, other: Row) -> Bool {
 }
 
 pub fn Row.add(edit self, other: Row) {
-  proved require @counters.size == other.counters.size and @can_add(other)
+  proved require lines_up(self, other) and @can_add(other)
 
   claim is_sum(old self, other, self)
 
@@ -66,14 +66,14 @@ pub fn Row.add(edit self, other: Row) {
 // These sums are floats, because they can pass even an i128's range. They're exact while the
 // products add up to less than 2^53, and beyond that their rounding is far below any margin.
 pub fn Row.sum_of_products(self, other: Row) -> F64 {
-  require @counters.size == other.counters.size
+  proved require lines_up(self, other)
 
   math.sum_of_pairs(@counters, other.counters, (ours, theirs) => F64(ours) * F64(theirs))
 }
 
 // It subtracts before it rounds, so that a small difference between huge counters isn't lost.
 pub fn Row.sum_of_squared_differences(self, other: Row) -> F64 {
-  require @counters.size == other.counters.size
+  proved require lines_up(self, other)
 
   math.sum_of_pairs(@counters, other.counters, (ours, theirs) => {
     difference = F64(i128(ours) - theirs)
@@ -84,6 +84,12 @@ pub fn Row.sum_of_squared_differences(self, other: Row) -> F64 {
 // The claims are written in terms of these definitions. Their arithmetic is exact.
 
 pub spec fn fits(n: Int) -> Bool { Int.min_value() <= n <= Int.max_value() }
+
+// Whether two rows send each key to the same counter. Whatever reads two rows requires this, so an
+// estimate that's added later can't leave out the check for a mismatch.
+pub spec fn lines_up(ours: Row, theirs: Row) -> Bool {
+  ours.hash == theirs.hash and ours.counters.size == theirs.counters.size
+}
 
 // The claims don't call `Row.slot`, so that a slip there can't change them too.
 pub spec fn slot_in(row: Row, key: Fingerprint) -> Slot { row.hash.slot(key, row.counters.size) }

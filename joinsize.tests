@@ -144,6 +144,13 @@ test "sketches with different seeds or sizes aren't compared" {
     and theirs == shape
 }
 
+test "a distance isn't measured between sketches with different seeds or sizes" {
+  shape = each(other_shapes)
+  expect Sketch(our_shape).distance(Sketch(shape)) fails Mismatch { ours, theirs }
+    and ours == our_shape
+    and theirs == shape
+}
+
 test "a mismatch says what differs" {
   expect "{Mismatch { ours: our_shape, theirs: other_shapes[0] }}"
     == "the sketches don't match: one has seed 1 and 4 x 6 counters, and the other seed 2 and 4 x 6 counters"
