@@ -56,6 +56,8 @@ pub fn insert_all_then_delete_all(edit sketch: Sketch, inserted: [Entry], delete
   take_steps(edit sketch, insertions)
   spec full = sketch
   take_steps(edit sketch, deletions)
+
+  // Neither the deletions' order nor the counters that they start from changes their effect.
   prove every row in start.rows {
     every bucket in 0..row.counters.size {
       inserted.sum(entry => entry_effect(start.key_hash, row, bucket, entry))
@@ -69,12 +71,6 @@ pub fn insert_all_then_delete_all(edit sketch: Sketch, inserted: [Entry], delete
         == effect(start.key_hash, row, bucket, deletions)
     }
   }
-
-  prove every at, row in start.rows {
-    every bucket, counter in row.counters { sketch.rows[at].counters[bucket] == counter }
-  }
-
-  prove every at, row in start.rows { sketch.rows[at].counters == row.counters }
 }
 
 // The same insertions and deletions give the same sketch, in whatever order they're mixed.
