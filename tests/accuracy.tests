@@ -1,6 +1,6 @@
 // Compares the estimates with exact answers, which come from counting every key in a Map.
 
-import joinsize { Estimate, Shape, Sketch }
+import joinsize { Confidence, Estimate, Shape, Sketch }
 
 type Frequencies = Map<Int, Int>
 type Stream = unique_keys | other_keys | strided | zipf | two_heavy_keys | mixed_signs
@@ -88,4 +88,54 @@ test "the median outvotes a row in which heavy keys collide" {
   }))
 
   expect count_wild[0] > 0 and count_wild[1] == 0
+}
+
+// Two equal keys are hard on the margins, since a row in which they collide is off by 100%. With
+// one row some estimates do miss, which shows that the test can see a miss.
+test "the margins hold at other confidences, for a stream that makes them miss" {
+  (rows, risk) = each((1, 0.1), (2, 0.2), (3, 0.01))
+  confidence = Confidence.of(1.0 - risk) else panic("the risk is between 0 and 1")
+  var misses = [0; 4]
+  for seed in 0..4000 {
+    shape = Shape { seed: u64(seed), rows, buckets: 64 }
+    var both = Sketch(shape), first = Sketch(shape), second = Sketch(shape)
+    first.insert("a", 10)
+    second.insert("b", 10)
+    both.merge(first)
+    both.merge(second)
+    join = both.join_size(both, confidence)
+    expect join.interval().margin.is_finite()
+    misses[0] += is_miss(join, 200.0)
+    misses[1] += is_miss(both.self_join_size(confidence), 200.0)
+    misses[2] += is_miss(both.skew(confidence) else panic("the total is 20"), 10.0)
+    misses[3] += is_miss(first.distance(second, confidence), 200.0.sqrt())
+  }
+
+  expect rows > 1 or misses.all(count => count > 0)
+  expect misses.all(count => F64(count) <= 4000.0 * risk)
+}
+
+test "long keys that differ only at one place don't join" {
+  padding = "x".repeat(2000)
+  (start, end) = each((padding, ""), ("", padding), (padding, padding))
+  var left = Sketch(Shape { seed: 1 }), right = copy left
+  for number in 0..300 {
+    left.insert("{start}{number}{end}")
+    right.insert("{start}{number + 200}{end}")
+  }
+
+  expect left.join_size(right) is :about(pairs) and pairs.has(100.0)
+  expect left.self_join_size() is :about(own_pairs) and own_pairs.has(300.0)
+}
+
+test "a number doesn't join with its digits or its bytes" {
+  var numbers = Sketch(Shape { seed: 1 }), spelled = copy numbers
+  for number in 0..1000 {
+    numbers.insert_int(number)
+    spelled.insert("{number}")
+    spelled.insert(u64(number).le_bytes())
+    spelled.insert(u64(number).be_bytes())
+  }
+
+  expect numbers.join_size(spelled) is :indistinguishable_from_zero(_)
 }

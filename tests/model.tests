@@ -2,7 +2,7 @@
 // package, and reads nothing from a sketch but its shape, total and counters.
 
 import bytes
-import joinsize { Confidence, Saved, Shape, Sketch }
+import joinsize { Confidence, Estimate, Saved, Shape, Sketch }
 import random
 
 // Rows of random counters disagree with each other, so only the true median gives the right answer.
@@ -13,7 +13,11 @@ fn random_sketch(edit rng: random.Rng, shape: Shape) -> Sketch {
     List.filled_by(shape.buckets, _ => rng.below(2 * limit + 1) - limit)
   })
 
-  saved = Saved { shape, total: 1 + rng.below(1000), counters }
+  sketch_with(shape, 1 + rng.below(1000), counters)
+}
+
+fn sketch_with(shape: Shape, total: Int, counters: List<List<Int>>) -> Sketch {
+  saved = Saved { shape, total, counters }
   bytes.try_decode<Sketch>(bytes.encode(saved)) else panic("the counters fit the shape")
 }
 
@@ -105,4 +109,27 @@ test "the confidence is 99% unless the caller asks otherwise" {
   expect ours.skew() == ours.skew(0.99)
   expect ours.distance(theirs) == ours.distance(theirs, 0.99)
   expect Shape.for_margin(1, 0.02) == Shape.for_margin(1, 0.02, 0.99, rows: 9)
+}
+
+// A NaN would be labeled as indistinguishable from zero, whatever the counters held.
+test "any counters give numbers, and a label that says whether zero is in reach" (
+  ours: [[Int; 20]; 2],
+  theirs: [[Int; 20]; 2],
+  total: Int,
+  confidence: Confidence,
+) {
+  shape = Shape { seed: 1, rows: 2, buckets: 20 }
+  left = sketch_with(shape, total, ours.map(row => copy row[..]))
+  right = sketch_with(shape, 0, theirs.map(row => copy row[..]))
+  var all: List<Estimate> = [
+    left.join_size(right, confidence),
+    left.self_join_size(confidence),
+    left.distance(right, confidence),
+  ]
+  if left.skew(confidence) is some(skew) { all.push(skew) }
+  for estimate in all {
+    interval = estimate.interval()
+    expect interval.value.is_finite() and interval.margin >= 0.0
+    expect (estimate is :indistinguishable_from_zero(_)) == interval.has(0.0)
+  }
 }
