@@ -38,7 +38,8 @@ const default_rows = 9
 
 // Returns the shape with the fewest buckets for which a join's margin is at most `fraction` times
 // sqrt(A * B), where A and B are the two estimated self-join sizes. Returns none if that takes more
-// buckets than a row can have.
+// buckets than a row can have. Where some number of buckets meets the margin exactly, rounding
+// decides between it and the next.
 pub fn Shape.for_margin(
   seed: u64,
   fraction: Fraction,

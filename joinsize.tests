@@ -202,6 +202,27 @@ test "a shape that's chosen for a margin gives it, with no bucket to spare" {
   expect margin_fraction(Shape { ..shape, buckets: shape.buckets - 1 }, confidence) > fraction
 }
 
+// A program that works out its shape on each run couldn't compare with its saved sketches if these
+// changed. The numbers were checked in exact fractions.
+test "the same request always gives the same shape" {
+  expect Shape { seed: 7 } == Shape { seed: 7, rows: 9, buckets: 4096 }
+  expect Shape.for_margin(7, 0.1) == Shape { seed: 7, rows: 9, buckets: 1814 }
+  expect Shape.for_margin(7, 0.02)?.buckets == 38_991
+  expect Shape.for_margin(7, 0.001)?.buckets == 15_020_470
+  expect Shape.for_margin(7, 0.05, 0.9, rows: 4)?.buckets == 11_216
+}
+
+// In exact arithmetic, 432 and 3,528 buckets give these very margins.
+test "where a margin is met exactly, rounding decides the last bucket" {
+  expect Shape.for_margin(7, 0.2, 0.5, rows: 1)?.buckets == 432
+  expect Shape.for_margin(7, 0.05, 0.25, rows: 1)?.buckets == 3529
+}
+
+test "with the default rows and confidence, a join needs 15 buckets" {
+  expect margin_fraction(Shape { seed: 1, buckets: 14 }, default_confidence) == F64.infinity()
+  expect margin_fraction(Shape { seed: 1, buckets: 15 }, default_confidence).is_finite()
+}
+
 test "no shape gives a margin that's too fine" {
   expect Shape.for_margin(7, each(1e-5, 1e-300)) is none
 }
