@@ -15,6 +15,11 @@ test "an interval includes its ends" {
   expect [2.9, 3.0, 7.0, 7.1].map(x => interval.has(x)) == [false, true, true, false]
 }
 
+test "an interval isn't clamped at zero" {
+  interval = Interval { value: -5.0, margin: 2.0 }
+  expect interval.low() == -7.0 and interval.high() == -3.0
+}
+
 test "an estimate prints its margin and its label" {
   expect "{label(12345.6, 789.1)}" == "12346 ± 789"
   expect "{label(1.2345, 0.0612)}" == "1.234 ± 0.061"

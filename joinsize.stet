@@ -46,6 +46,8 @@ pub fn Shape.for_margin(
   confidence: Confidence = default_confidence,
   rows: Dimension = default_rows,
 ) -> Shape? {
+  claim if result is some(shape) { shape.seed == seed and shape.rows == rows }
+
   needed = try margins.buckets_needed(rows, fraction, join_risk(confidence)).to_int()
   Shape { seed, rows, buckets: try Dimension.of(needed) }
 }
@@ -104,6 +106,8 @@ pub fn Sketch.new(shape: Shape) -> Sketch {
 // Returns one row's counters, with one for each bucket.
 pub fn Sketch.counters(self, row: Size) -> [Int] {
   require row < @shape.rows
+
+  claim result == @rows[row].counters
 
   @rows[row].counters
 }

@@ -19,6 +19,17 @@ test "a median's risk is what counting every outcome gives" {
   expect (median_risk(rows, miss_chance) / expected).is_near(1.0, 1e-12)
 }
 
+// With an odd number of rows, either most of them miss or most of them hit.
+test "with very many rows, the chances for and against the median add up to 1" {
+  (rows, miss_chance) = (each(301, 5001, 100_001), each(0.5, 0.499, 0.45))
+  expect (median_risk(rows, miss_chance) + median_risk(rows, 1.0 - miss_chance)).is_near(1.0, 1e-6)
+}
+
+test "more rows always narrow the error, but never past what one row has half the time" {
+  errors = [9, 301, 5001, 20_001].map(rows => relative_error(rows, 400, 0.01))
+  expect errors[0] > errors[1] > errors[2] > errors[3] > 0.1
+}
+
 test "the rows get all the risk that the median can bear, and no more" {
   rows = each(1, 2, 9, 64, 5001)
   risk = each(1e-16, 0.01, 0.5, 0.999)
