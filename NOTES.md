@@ -30,3 +30,6 @@
 - An estimate isn't clamped, so a join's value or an interval's low end can be negative even if
   nothing was deleted.
 - With an even number of rows, the median is halfway between the middle two.
+- `Shape.for_margin` gives the same shape in every release, so that a program which calls it on each
+  run can still compare with its saved sketches. Where some number of buckets meets the margin
+  exactly, rounding decides between it and the next, and the margin can be over in its last digit.

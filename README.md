@@ -65,21 +65,36 @@ the real error is usually far smaller. margins.stet has the reasoning.
 
 ## What's proved
 - Deleting the keys that were inserted, in any order, restores every counter and the total, provided
-  that no call is refused. A deletion straight after its insertion is never refused.
+  that no call is refused. Deletions that undo their insertions in reverse order are never refused.
+- The same insertions and deletions give the same sketch in any order, again if none is refused.
+  Starting from an empty sketch, none is refused while all their counts add up to less than 2^63.
 - An insertion or a deletion moves one counter in each row by its count, and a merge adds the
   matching counters. A change is refused as an overflow exactly when a counter or the total wouldn't
   fit in 64 bits, and a refused change leaves the sketch as it was.
+- A key's counter and sign are the ones that the formulas in hashing.stet's claims give, for
+  every seed, row and length of key. Those use std's SipHash-1-3 and SplitMix64. The proof doesn't
+  say that they're good hashes, or that nobody has edited the formulas.
 - `join_size`, `distance` and `merge` fail with `Mismatch` exactly when the seeds or sizes differ.
-  Sketches that match use the same hashes.
+  Two rows are only ever multiplied, subtracted or added if they have the same hash and size.
+- A join or a self-join is estimated by the median of all the rows' sums, a distance by the root of
+  such a median, and a skew by the self-join over the total. If most of the sums are in some range,
+  so are the middle one or two, however wild the rest are. Adding up a row is only tested.
+- Each margin is worked out from the sketch's own rows and buckets, the confidence that was asked
+  for and those medians. The formulas that it's worked out by, in margins.stet, are only tested.
 - An estimate is labeled `:about` exactly when it's further from zero than its margin.
-- Rebuilding a sketch from its saved fields gives the same sketch.
+- A sketch that's saved as bytes and loaded again is the same sketch.
 - No call panics, given arguments in their stated ranges and enough memory.
 
 ## What's only tested
-- The estimates' values and margins, and how often the margins hold. They're compared with exact
-  counts of uniform, skewed and signed streams over many seeds, and of two million keys with one seed.
-- That the hashes spread keys evenly, and still give the results that saved sketches rely on.
-- `Shape.for_margin`, the printed forms, and the trip through bytes.
+- How often the margins hold. Estimates are compared with exact counts of uniform, skewed and signed
+  streams over many seeds, and of two million keys with one seed. No proof covers a probability.
+- The rows' sums and the margins' formulas. tests/model.tests compares every estimate with a plain
+  model, on up to 130 rows that disagree with each other, and works each margin back to its risk.
+- That the hashes spread keys evenly, that the rows are independent, and that every part of a key
+  and of a seed counts.
+- That saved sketches still load and agree with new ones. The tests hold one sketch's bytes, and
+  counters that a separate implementation of the hashes worked out.
+- The number of buckets that `Shape.for_margin` chooses, the defaults, and the printed forms.
 
 A negative count, or a size, row or confidence that's out of range, is a mistake in the calling
 program, and is checked at run time. Use `Count.of`, `Dimension.of` or `Confidence.of` on a number
