@@ -20,6 +20,11 @@ test "an interval isn't clamped at zero" {
   expect interval.low() == -7.0 and interval.high() == -3.0
 }
 
+test "an infinite margin rules nothing out, on either side" {
+  interval = Interval { value: 5.0, margin: F64.infinity() }
+  expect interval.low() == -F64.infinity() and interval.high() == F64.infinity()
+}
+
 test "an estimate prints its margin and its label" {
   expect "{label(12345.6, 789.1)}" == "12346 ± 789"
   expect "{label(1.2345, 0.0612)}" == "1.234 ± 0.061"

@@ -26,6 +26,18 @@ test "deleting in any order restores every counter" (seed: u64, keys: List<(Text
   expect sketch == before
 }
 
+test "a call with no count inserts or deletes one copy" (text: Text, number: Int) {
+  var counted = tiny(1), plain = tiny(1)
+  counted.insert(text, count: 1)
+  counted.insert_int(number, count: 1)
+  plain.insert(text)
+  plain.insert_int(number)
+  expect plain == counted
+  plain.delete(text)
+  plain.delete_int(number)
+  expect plain == tiny(1)
+}
+
 test "a key can be deleted before it's inserted" {
   var sketch = tiny(1)
   sketch.delete("late")
@@ -224,7 +236,23 @@ test "with the default rows and confidence, a join needs 15 buckets" {
 }
 
 test "no shape gives a margin that's too fine" {
-  expect Shape.for_margin(7, each(1e-5, 1e-300)) is none
+  expect Shape.for_margin(7, each(0.000_059, 1e-5, 1e-300)) is none
+}
+
+test "a margin that takes nearly all of the 2^32 buckets still has a shape" {
+  expect Shape.for_margin(7, 0.000_059_1) is some(shape) and shape.buckets > 4_290_000_000
+}
+
+// Callers rely on these to refuse a number from outside, such as a confidence of 99 for 99%.
+test "a number that's out of range is refused, and the ends of each range aren't" {
+  nan = 0.0 / 0.0
+  expect [-1.0, 0.0, 1.0, 99.0, nan].all(level => Confidence.of(level) is none)
+  expect [1e-300, 1.0 - F64.epsilon() / 2.0].all(level => Confidence.of(level) is not none)
+  expect [-0.1, 0.0, 1.0 + F64.epsilon(), nan].all(fraction => Fraction.of(fraction) is none)
+  expect [1e-300, 1.0].all(fraction => Fraction.of(fraction) is not none)
+  expect [-1, 0, (1 << 32) + 1].all(size => Dimension.of(size) is none)
+  expect [1, 1 << 32].all(size => Dimension.of(size) is not none)
+  expect Count.of(-1) is none and [0, most].all(count => Count.of(count) is not none)
 }
 
 test "merging the parts gives the sketch of the whole" (seed: u64, keys: List<(Text, u32, Bool)>) {

@@ -21,6 +21,8 @@ test "counters that don't fit their shape are refused" {
   expect load(shape, [[1, -1], [Int.min_value(), Int.max_value()]]) is not none
   expect load(shape, [[1, -1]]) is none
   expect load(shape, [[1, -1], [0]]) is none
+  expect load(shape, [[1, -1], [0, 0], [0, 0]]) is none
+  expect load(shape, [[1, -1], [0, 0, 0]]) is none
   expect load(Shape { seed: 1, rows: 1 << 32, buckets: 1 << 32 }, []) is none
 }
 
