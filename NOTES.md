@@ -23,8 +23,9 @@
 
 ## Other rules that a user would notice
 - A key that was never inserted can be deleted, and its frequency is then negative.
-- Overflow is judged one call at a time. With counters near their limit, a deletion can be refused
-  if other changes came after its insertion. Deleting in reverse order always works.
+- Overflow is judged one call at a time. While no key's frequency is negative, the only overflow is
+  a total past 2^63 - 1. Otherwise, with counters near their limit, a deletion can be refused if
+  other changes came after its insertion. Deleting in reverse order always works.
 - Keys are compared byte for byte. A key of several columns has to be joined by the caller, in a way
   that keeps ("ab", "c") apart from ("a", "bc").
 - An estimate isn't clamped, so a join's value or an interval's low end can be negative even if

@@ -90,6 +90,8 @@ the real error is usually far smaller. margins.stet has the reasoning.
   streams over many seeds, and of two million keys with one seed. No proof covers a probability.
 - The rows' sums and the margins' formulas. tests/model.tests compares every estimate with a plain
   model, on up to 130 rows that disagree with each other, and works each margin back to its risk.
+- That no deletion is refused, in any order and up to the largest total, while no key's frequency is
+  negative.
 - That the hashes spread keys evenly, that the rows are independent, and that every part of a key
   and of a seed counts.
 - That saved sketches still load and agree with new ones. The tests hold one sketch's bytes, and

@@ -56,6 +56,40 @@ test "the total can reach its limit but not pass it" {
   expect sketch == Sketch(Shape { seed: 1 })
 }
 
+// The proofs stop short of this, since they count a deletion against the room as well. Each step
+// takes a share of what it could, and 255 takes it all.
+test "while no frequency is negative, only an insertion past the total's limit is refused" (
+  seed: u64,
+  steps: List<(u8, u8, Bool)>,
+) {
+  var sketch = tiny(seed), frequencies = [0; 8]
+  for (choice, share, is_deletion) in steps {
+    key = choice % 8
+    available = if is_deletion { frequencies[key] } else { most - frequencies.sum() }
+    count = Int(i128(available) * share / 255)
+    if is_deletion { sketch.delete_int(key, count) } else { sketch.insert_int(key, count) }
+    frequencies[key] += if is_deletion { -count } else { count }
+  }
+
+  sketch.insert("the rest", most - frequencies.sum())
+  expect sketch.insert("one more") fails Overflow {}
+  for key, count in frequencies { sketch.delete_int(key, count) }
+  sketch.delete("the rest", most - frequencies.sum())
+  expect sketch == tiny(seed)
+}
+
+test "with negative frequencies, a deletion can be refused until there's room for it" {
+  var sketch = sketch_of([])
+  sketch.insert("a", 5)
+  sketch.delete("b", most)
+  sketch.delete("c", 5)
+  expect sketch.delete("a", 5) fails Overflow {}
+  sketch.insert("c", 5)
+  sketch.delete("a", 5)
+  sketch.insert("b", most)
+  expect sketch == sketch_of([])
+}
+
 // Over the seeds, each row gets to be the first that overflows.
 test "an overflow in any row leaves all the rows as they were" {
   var first_full_rows = Set<Int>()
