@@ -31,16 +31,16 @@ demo/main.stet is a longer example, which `stet run demo/main.stet` builds and r
 | Call | What it does | Fails with |
 |-|-|-|
 | `Sketch(Shape { seed, rows, buckets })` | Makes an empty sketch, by default with 9 rows of 4,096 buckets | |
-| `Shape.for_margin(seed, 0.02)` | Chooses the buckets for a margin of 2% (see below), or returns none if there would be over 2^32 | |
+| `Shape.for_margin(seed, 0.02)` | Chooses the buckets for a margin of 2% (see below), or any other above 0 and up to 1. It returns none if there would be over 2^32 | |
 | `insert(key, count)`, `delete(key, count)` | Adds or removes copies of a key that's text or bytes. The count is 1 by default, and can't be negative | `Overflow` |
 | `insert_int`, `delete_int` | The same for an Int. The keys 42 and "42" are different | `Overflow` |
 | `merge(other)` | Adds another sketch's stream, so that a table can be sketched in parts | `Mismatch`, `Overflow` |
 | `join_size(other)` | Estimates the number of pairs with equal keys | `Mismatch` |
 | `self_join_size()` | Estimates the sum of the squared frequencies | |
-| `skew()` | Estimates how often a random item's key occurs, which is 1 if no key repeats. It's none unless the total is positive | |
+| `skew()` | Estimates how often a random item's key occurs, which is 1 if no key repeats. It's none unless the total is positive, and has no such meaning if any key's frequency is negative | |
 | `distance(other)` | Estimates the Euclidean distance between the frequencies | `Mismatch` |
 | `shape`, `total`, `counters(row)` | The seed and size, the exact number of insertions less deletions, and one row's counters | |
-| `bytes.encode(sketch)`, `bytes.try_decode<Sketch>(saved)` | Saves and loads a sketch, after `import bytes`. There's no checksum | |
+| `bytes.encode(sketch)`, `bytes.try_decode<Sketch>(saved)` | Saves and loads a sketch, after `import bytes`. There's no checksum, so damaged bytes usually still load | |
 
 An estimate is `:about(interval)`, or `:indistinguishable_from_zero(interval)` if it's no further
 from zero than its margin. An interval has a `value` and a `margin`, which are floats, and the methods
@@ -58,10 +58,15 @@ the real error is usually far smaller. margins.stet has the reasoning.
   of the join's own size. It's 6.4% with the default shape, and four times the buckets about halve
   it. So a small join of large or skewed tables is indistinguishable from zero, and `high()` is then
   the number to plan with.
+- **A fine margin takes a lot of memory.** Each bucket of each row takes 8 bytes. With the default
+  rows and confidence, a margin of 1% takes 11 MB, 0.1% takes 1 GB and 0.01% takes 108 GB.
 - **A sketch that's too small for the confidence has an infinite margin.** With the default rows and
   confidence, a join needs at least 15 buckets.
 - **The keys mustn't depend on the seed.** If someone might choose keys to mislead you, pick the seed
   at random and keep it, and the sketches, from them.
+- **Don't make seeds by multiplying by a golden-ratio constant,** such as 0x9e3779b97f4a7c15 or
+  0x61c8864680b583eb. Such seeds can share rows, and under one of them, 2691343689449507777, Int keys
+  with the same low 32 bits count as one key. Use a random seed, or plain ones such as 1, 2 and 3.
 
 ## What's proved
 - Deleting the keys that were inserted, in any order, restores every counter and the total, provided
@@ -96,8 +101,10 @@ the real error is usually far smaller. margins.stet has the reasoning.
   and of a seed counts.
 - That saved sketches still load and agree with new ones. The tests hold one sketch's bytes, and
   counters that a separate implementation of the hashes worked out.
-- The number of buckets that `Shape.for_margin` chooses, the defaults, and the printed forms.
+- That saved counters which don't fit their shape are refused.
+- The number of buckets that `Shape.for_margin` chooses, an interval's `low()` and `high()`, the
+  defaults and ranges of arguments, and the printed forms.
 
-A negative count, or a size, row or confidence that's out of range, is a mistake in the calling
-program, and is checked at run time. Use `Count.of`, `Dimension.of` or `Confidence.of` on a number
-that comes from outside.
+A negative count, or a size, row, confidence or wanted margin that's out of range, is a mistake in
+the calling program, and panics. Use `Count.of`, `Dimension.of`, `Confidence.of` or `Fraction.of` on
+a number that comes from outside.

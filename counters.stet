@@ -85,8 +85,9 @@ pub fn Row.sum_of_squared_differences(self, other: Row) -> F64 {
 
 pub spec fn fits(n: Int) -> Bool { Int.min_value() <= n <= Int.max_value() }
 
-// Whether two rows send each key to the same counter. Whatever reads two rows requires this, so an
-// estimate that's added later can't leave out the check for a mismatch.
+// Whether two rows send each key to the same counter. Each method here that reads two rows requires
+// this, so code that calls them can't leave out the check for a mismatch. Code that reads
+// `counters` directly isn't covered.
 pub spec fn lines_up(ours: Row, theirs: Row) -> Bool {
   ours.hash == theirs.hash and ours.counters.size == theirs.counters.size
 }

@@ -204,7 +204,8 @@ pub fn Sketch.self_join_size(self, confidence: Confidence = default_confidence) 
 
 // Estimates the self-join size divided by the total, which is how often the key of a randomly
 // chosen item occurs. It's 1 if no key repeats, and the total if there's only one key. Returns none
-// unless the total is positive.
+// unless the total is positive. If a key's frequency is negative, which a sketch can't tell, the
+// ratio is still estimated but has no such meaning.
 pub fn Sketch.skew(self, confidence: Confidence = default_confidence) -> Estimate? {
   claim (result is none) == (@total <= 0)
   claim if result is some(estimate) { estimate.is_labeled_correctly() }
