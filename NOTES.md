@@ -1,6 +1,22 @@
 # Notes
 
 ## Open questions about the spec
+- **Should the hashes change, to mend one bad seed?** Under seed 2691343689449507777, which is
+  3 × 0x61c8864680b583eb, Int keys with the same low 32 bits count as one key. So 1,000 keys on each
+  side, with none in common, can give a join of 1000000 ± 64392. Seeds that differ by a multiple of
+  4 × that constant can also share rows. Rule 5 allows for rare bad seeds, and new hashes would
+  break rule 6, so here README.md only warns. The alternative is to refuse that seed, or to give
+  saved sketches a version.
+- **Should a saved sketch have a checksum?** The spec doesn't ask for saving. Here there's none, and
+  nearly every flipped bit still loads. The median outvotes one damaged counter, but a damaged total
+  gives a wrong skew, and a damaged seed sends later changes to the wrong counters. A checksum would
+  need a new version of the saved bytes.
+- **What is skew, if a frequency is negative?** Here it's still the self-join size over the total,
+  so inserting "a" and "b" and deleting "c" gives 3, though no key repeats. A sketch can't always
+  tell that this has happened, so the alternative is to offer only the self-join size.
+- **May `Shape.for_margin` be off by rounding?** Where some number of buckets meets the margin
+  exactly, it can choose one more, or give 0.20000000000000004 for 0.2. Here it's left, since
+  another shape wouldn't match the sketches that callers have saved.
 - **Is an estimate that equals its margin distinguishable from zero?** The spec only says "smaller".
   Here it isn't, since zero is then within the margin. Otherwise two empty streams, at 0 ± 0, would
   be said to have a join that isn't zero.
@@ -32,5 +48,4 @@
   nothing was deleted.
 - With an even number of rows, the median is halfway between the middle two.
 - `Shape.for_margin` gives the same shape in every release, so that a program which calls it on each
-  run can still compare with its saved sketches. Where some number of buckets meets the margin
-  exactly, rounding decides between it and the next, and the margin can be over in its last digit.
+  run can still compare with its saved sketches.
