@@ -63,6 +63,12 @@ pub fn Row.add(edit self, other: Row) {
   for at in 0..@counters.size { @counters[at] += other.counters[at] }
 }
 
+// This row's estimate of a key's frequency. The lowest counter's negation doesn't fit in an Int.
+pub fn Row.signed_counter(self, key: Fingerprint) -> F64 {
+  slot = @slot(key)
+  F64(i128(@counters[slot.bucket]) * slot.sign)
+}
+
 // These sums are floats, because they can pass even an i128's range. They're exact while the
 // products add up to less than 2^53, and beyond that their rounding is far below any margin.
 pub fn Row.sum_of_products(self, other: Row) -> F64 {

@@ -237,6 +237,31 @@ pub fn Sketch.distance(self, other: Sketch, confidence: Confidence = default_con
   estimates.label(square.sqrt(), margins.root_margin(square, error))
 }
 
+// Estimates the frequency of a key that's text or bytes.
+pub fn Sketch.frequency(self, key: [u8], confidence: Confidence = default_confidence) -> Estimate {
+  estimates.label(@median_counter(@key_hash.of_bytes(key)), @frequency_margin(confidence))
+}
+
+// Estimates the frequency of a key that's a number.
+pub fn Sketch.frequency_int(
+  self,
+  key: Int,
+  confidence: Confidence = default_confidence,
+) -> Estimate {
+  estimates.label(@median_counter(@key_hash.of_int(key)), @frequency_margin(confidence))
+}
+
+fn Sketch.median_counter(self, key: Fingerprint) -> F64 {
+  margins.median(@rows.map(row => row.signed_counter(key)))
+}
+
+// A key's frequency is the size of a join with one copy of it, whose own self-join size is 1. So it
+// has that join's margin, which is the same for every key.
+fn Sketch.frequency_margin(self, confidence: Confidence) -> F64 {
+  error = margins.relative_error(@shape.rows, @shape.buckets, join_risk(confidence))
+  margins.margin(@median_product(self).sqrt(), error)
+}
+
 fn Sketch.check_matches(self, other: Sketch) fails Mismatch {
   if @shape != other.shape { fail Mismatch { ours: @shape, theirs: other.shape } }
 }

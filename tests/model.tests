@@ -83,6 +83,18 @@ fn check_estimates(ours: Sketch, theirs: Sketch, confidence: Confidence) {
   distance = ours.distance(theirs, confidence).interval()
   expect distance.value == square.sqrt()
   expect has_risk(shape, distance.high() * distance.high() - square, square, risk)
+
+  // A sketch of one copy of a key holds the key's sign in its bucket, and zero elsewhere.
+  var text = Sketch(shape), number = Sketch(shape)
+  text.insert("42")
+  number.insert_int(42)
+  frequencies = [ours.frequency("42", confidence), ours.frequency_int(42, confidence)]
+  for at, one_copy in [text, number] {
+    frequency = frequencies[at].interval()
+    expect frequency.value == median_of_rows(ours, one_copy, (a, b) => a * b)
+    expect has_risk(shape, frequency.margin, our_size.sqrt(), risk / 3.0)
+    expect frequency.margin <= ours.join_size(one_copy, confidence).interval().margin
+  }
 }
 
 test "each estimate is the median of all the rows, with the margin that its confidence calls for" {
@@ -108,6 +120,8 @@ test "the confidence is 99% unless the caller asks otherwise" {
   expect ours.self_join_size() == ours.self_join_size(0.99)
   expect ours.skew() == ours.skew(0.99)
   expect ours.distance(theirs) == ours.distance(theirs, 0.99)
+  expect ours.frequency("a") == ours.frequency("a", 0.99)
+  expect ours.frequency_int(7) == ours.frequency_int(7, 0.99)
   expect Shape.for_margin(1, 0.02) == Shape.for_margin(1, 0.02, 0.99, rows: 9)
 }
 
@@ -125,6 +139,7 @@ test "any counters give numbers, and a label that says whether zero is in reach"
     left.join_size(right, confidence),
     left.self_join_size(confidence),
     left.distance(right, confidence),
+    left.frequency_int(total, confidence),
   ]
   if left.skew(confidence) is some(skew) { all.push(skew) }
   for estimate in all {
