@@ -8,6 +8,7 @@ import bytes { Bytes }
 import ./counters { Change, Row }
 import ./estimates
 import ./hashing { Fingerprint, KeyHash, RowHash }
+import ./keys { Candidate }
 import ./margins
 
 // Either `:about(interval)` or `:indistinguishable_from_zero(interval)`.
@@ -15,6 +16,9 @@ pub type Estimate = estimates.Estimate
 
 // A `value` and its `margin`, with the methods `low`, `high` and `has`.
 pub type Interval = estimates.Interval
+
+// A key that's `:bytes(list)`, which includes text, or `:number(n)`.
+pub type AnyKey = keys.AnyKey
 
 // The least chance that the true answer is within an estimate's margin.
 pub type Confidence = F64 where 0.0 < it < 1.0
@@ -249,6 +253,33 @@ pub fn Sketch.frequency_int(
   confidence: Confidence = default_confidence,
 ) -> Estimate {
   estimates.label(@median_counter(@key_hash.of_int(key)), @frequency_margin(confidence))
+}
+
+// A candidate whose frequency is distinguishable from zero.
+pub data HotKey<K> { key: K, estimate: Estimate }
+
+// Returns the candidates whose frequency is distinguishable from zero, each once. The largest comes
+// first, ignoring sign, and ties keep the order given. The candidates can be text, bytes or Ints.
+pub fn Sketch.hot_keys<K: Candidate + Copy>(
+  self,
+  candidates: [K],
+  confidence: Confidence = default_confidence,
+) -> List<HotKey<K>> {
+  // This reads every counter, so it's only worked out once.
+  margin = @frequency_margin(confidence)
+  var hot = List<HotKey<K>>(), found = Set<AnyKey>()
+  for candidate in candidates {
+    key = candidate.any_key()
+    if found.has(key) { continue }
+    estimate = estimates.label(@median_counter(key.fingerprint(@key_hash)), margin)
+    if estimate is :about(_) {
+      found.add(key)
+      hot.push(HotKey { key: candidate, estimate })
+    }
+  }
+
+  hot.sort_by(each => -each.estimate.interval().value.abs())
+  hot
 }
 
 fn Sketch.median_counter(self, key: Fingerprint) -> F64 {

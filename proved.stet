@@ -3,9 +3,8 @@
 import bytes
 import ./counters { Row }
 import ./hashing { Fingerprint, KeyHash }
-import ./joinsize { Count, Sketch }
+import ./joinsize { AnyKey, Count, Sketch }
 
-pub type AnyKey = bytes(List<u8>) | number(Int)
 pub data Entry { key: AnyKey, count: Count }
 pub data Step { entry: Entry, is_deletion: Bool }
 

@@ -38,6 +38,12 @@ fn main() {
   check("self-join", names.self_join_size(), F64(key_count))
   check("distance", left.distance(right), (F64(key_count / 2) * (1e6 + 1e6 + 4e6)).sqrt())
 
+  var skewed = copy names
+  skewed.insert(keys[77], 5000)
+  timed("hot_keys", key_count, () => {
+    if skewed.hot_keys(keys).map(hot => hot.key) != [keys[77]] { panic("the hot keys are wrong") }
+  })
+
   var loaded = bytes.try_decode<Sketch>(bytes.encode(names)) else panic("it didn't load")
   for key in reverse keys { loaded.delete(key) }
   if loaded != Sketch(shape) { panic("deleting every key left something behind") }

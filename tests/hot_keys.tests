@@ -1,6 +1,6 @@
 // Asking for one key's frequency, and finding the hot keys among some candidates.
 
-import joinsize { Interval, Shape, Sketch }
+import joinsize { HotKey, Interval, Shape, Sketch }
 
 const shape = Shape { seed: 2027 }
 
@@ -38,4 +38,51 @@ test "a frequency can be one past the highest Int" {
   }
 
   expect reached > 0
+}
+
+fn values<K: Copy>(hot: [HotKey<K>]) -> List<(K, F64)> {
+  hot.map(each => (each.key, each.estimate.interval().value))
+}
+
+test "hot keys come once each, the largest first, and ties in the order given" {
+  sketch = letters()
+  expect values(sketch.hot_keys(["c", "d", "a", "b", "a", "7"]))
+    == [("b", -900.0), ("d", 500.0), ("a", 500.0)]
+  expect values(sketch.hot_keys(["a", "d", "a"])) == [("a", 500.0), ("d", 500.0)]
+  expect values(sketch.hot_keys([8, 7])) == [(7, 600.0)]
+  expect sketch.hot_keys(List<Int>()).is_empty()
+}
+
+test "many ties keep their order, whatever their signs" {
+  var sketch = Sketch(shape)
+  candidates = List.filled_by(100, at => at * 37 % 100)
+  for key in candidates {
+    if key % 3 == 0 { sketch.delete_int(key, 10) } else { sketch.insert_int(key, 10) }
+  }
+
+  expect sketch.hot_keys(candidates + candidates.reversed()).map(hot => hot.key) == candidates
+}
+
+test "candidates can be text or bytes, owned or borrowed" {
+  var sketch = letters()
+  sketch.insert([0xff, 0], 700)
+  texts: List<Text> = ["c", "a"]
+  expect sketch.hot_keys(texts).map(hot => hot.key) == ["a"]
+  lists: List<List<u8>> = [['a'], [0xff], [0xff, 0]]
+  expect sketch.hot_keys(lists).map(hot => hot.key) == [lists[2], lists[0]]
+  expect values(sketch.hot_keys(lists.map(list => list[..]))).map(((_, n)) => n) == [700.0, 500.0]
+}
+
+test "a hot key has the estimate that asking for its frequency gives, at any confidence" {
+  var sketch = letters()
+  sketch.insert("e", 70)
+  expect sketch.hot_keys(["e", "a"]) == [HotKey { key: "a", estimate: sketch.frequency("a") }]
+  expect sketch.hot_keys(["e", "a"], confidence: 0.5)
+    == ["a", "e"].map(key => HotKey { key, estimate: sketch.frequency(key, 0.5) })
+}
+
+test "a sketch that's too small finds no hot keys" {
+  var sketch = Sketch(Shape { seed: 2027, buckets: 3 })
+  sketch.insert("a", 1000)
+  expect sketch.hot_keys(["a"]).is_empty()
 }

@@ -1,0 +1,44 @@
+// A key of any kind, for the calls that keep keys or return them.
+
+import type_parts { Slice }
+import ./hashing { Fingerprint, KeyHash }
+
+// Text is kept as its bytes, since the two are the same key.
+pub type AnyKey = bytes(List<u8>) | number(Int)
+
+internal fn AnyKey.fingerprint(self, hash: KeyHash) -> Fingerprint {
+  match self {
+    :bytes(key) => hash.of_bytes(key)
+    :number(key) => hash.of_int(key)
+  }
+}
+
+// What a list of candidates can hold, so that a caller gets hot keys back as the type that it gave.
+pub trait Candidate { any_key(self) -> AnyKey }
+
+Int is Candidate {
+  fn any_key(self) -> AnyKey { :number(self) }
+}
+
+Text is Candidate {
+  fn any_key(self) -> AnyKey { :bytes(@bytes) }
+}
+
+Str is Candidate {
+  fn any_key(self) -> AnyKey { :bytes(@bytes) }
+}
+
+List<T: Byte> is Candidate {
+  fn any_key(self) -> AnyKey { :bytes(@map(item => item.byte())) }
+}
+
+Slice<T: Byte> is Candidate {
+  fn any_key(self) -> AnyKey { :bytes(@map(item => item.byte())) }
+}
+
+// A line can't be for `List<u8>` alone, so those two ask for a trait that only u8 has.
+trait Byte { byte(self) -> u8 }
+
+u8 is Byte {
+  fn byte(self) -> u8 { self }
+}
