@@ -6,6 +6,9 @@ import ./hashing { Fingerprint, RowHash, Slot }
 // How much a key's frequency rises or falls. The lowest Int is left out, as it can't be negated.
 pub type Change = Int where it > Int.min_value()
 
+// The difference between two Ints, which is how far tracking a key can move its counters.
+pub type WideChange = i128 where -(1 << 64) < it < 1 << 64
+
 pub data Row { hash: RowHash, counters: List<Int> } where 1 <= counters.size <= 1 << 32
 
 inline fn Row.slot(self, key: Fingerprint) -> Slot { @hash.slot(key, @counters.size) }
@@ -41,6 +44,23 @@ fn take_back(edit rows: [Row], key: Fingerprint, change: Change) {
     slot = rows[at].slot(key)
     rows[at].counters[slot.bucket] -= slot.sign * change
   }
+}
+
+// Does what `add_key` does, for a change that may not fit in an Int though its result does. It's
+// kept apart so that insertions don't pay for the wider arithmetic.
+pub fn add_key_wide(edit rows: [Row], key: Fingerprint, change: WideChange) -> Bool {
+  if rows.any(row => Int.of(row.moved_counter(key, change)) is none) { return false }
+  for at in 0..rows.size {
+    bucket = rows[at].slot(key).bucket
+    rows[at].counters[bucket] = Int(rows[at].moved_counter(key, change))
+  }
+
+  true
+}
+
+fn Row.moved_counter(self, key: Fingerprint, change: WideChange) -> i128 {
+  slot = @slot(key)
+  @counters[slot.bucket] + slot.sign * change
 }
 
 pub fn Row.can_add(self, other: Row) -> Bool {

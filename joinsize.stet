@@ -69,6 +69,9 @@ pub type Sketch {
   pub readonly total: Int,
   internal readonly key_hash: KeyHash,
   internal readonly rows: List<Row>,
+  // The counts that are kept outside the rows. They go by whole keys, since fingerprints can
+  // collide.
+  internal readonly tracked: Map<AnyKey, Int>,
 }
   claim @rows.size == @shape.rows
   claim every row in @rows { row.counters.size == @shape.buckets }
@@ -79,7 +82,8 @@ pub type Sketch {
 
 pub Sketch is Equal
 
-// A counter or the total wouldn't have fit in an Int. The sketch is as it was.
+// A counter, a tracked key's count or the total wouldn't have fit in an Int. The sketch is as it
+// was.
 pub data Overflow {}
 
 Overflow is Shown {
@@ -104,7 +108,7 @@ pub fn Sketch.new(shape: Shape) -> Sketch {
     Row { hash: RowHash.new(shape.seed, row), counters: List.filled(shape.buckets, 0) }
   })
 
-  Sketch { shape, total: 0, key_hash: KeyHash.new(shape.seed), rows }
+  Sketch { shape, total: 0, key_hash: KeyHash.new(shape.seed), rows, tracked: Map() }
 }
 
 // Returns one row's counters, with one for each bucket.
@@ -120,7 +124,7 @@ pub fn Sketch.counters(self, row: Size) -> [Int] {
 pub fn Sketch.insert(edit self, key: [u8], count: Count = 1) fails Overflow {
   claim @is_updated_from(old self, @key_hash.of_bytes(key), count, succeeds)
 
-  @update(@key_hash.of_bytes(key), count)
+  @update_bytes(key, count)
 }
 
 // Deletes a key that's text or bytes. A sketch can't tell whether the key was ever inserted, and if
@@ -128,29 +132,86 @@ pub fn Sketch.insert(edit self, key: [u8], count: Count = 1) fails Overflow {
 pub fn Sketch.delete(edit self, key: [u8], count: Count = 1) fails Overflow {
   claim @is_updated_from(old self, @key_hash.of_bytes(key), -count, succeeds)
 
-  @update(@key_hash.of_bytes(key), -count)
+  @update_bytes(key, -count)
 }
 
 // Inserts a key that's a number. The number 42 and the text "42" are different keys.
 pub fn Sketch.insert_int(edit self, key: Int, count: Count = 1) fails Overflow {
   claim @is_updated_from(old self, @key_hash.of_int(key), count, succeeds)
 
-  @update(@key_hash.of_int(key), count)
+  @update(:number(key), count)
 }
 
 // Deletes a key that's a number, as `delete` does one that's text.
 pub fn Sketch.delete_int(edit self, key: Int, count: Count = 1) fails Overflow {
   claim @is_updated_from(old self, @key_hash.of_int(key), -count, succeeds)
 
-  @update(@key_hash.of_int(key), -count)
+  @update(:number(key), -count)
 }
 
-fn Sketch.update(edit self, key: Fingerprint, change: Change) fails Overflow {
+// An AnyKey takes a copy of the bytes, which a sketch that tracks nothing can do without.
+fn Sketch.update_bytes(edit self, key: [u8], change: Change) fails Overflow {
+  if @tracked.is_empty() {
+    @update_counters(@key_hash.of_bytes(key), change)
+  } else {
+    @update(:bytes(key), change)
+  }
+}
+
+fn Sketch.update(edit self, key: AnyKey, change: Change) fails Overflow {
+  edit count = @tracked.get(key) else return @update_counters(key.fingerprint(@key_hash), change)
+  total = @total.checked_add(change) else fail Overflow {}
+  count = count.checked_add(change) else fail Overflow {}
+  @total = total
+}
+
+fn Sketch.update_counters(edit self, key: Fingerprint, change: Change) fails Overflow {
   claim @is_updated_from(old self, key, change, succeeds)
 
   total = @total.checked_add(change) else fail Overflow {}
   if not counters.add_key(edit @rows, key, change) { fail Overflow {} }
   @total = total
+}
+
+// Starts to count a key that's text or bytes exactly, outside the counters. `frequency` is its
+// frequency so far, and that many copies leave the counters. It's taken on trust, and a wrong one
+// gives wrong answers until the key is released or tracked again, which replaces its count.
+pub fn Sketch.track(edit self, key: [u8], frequency: Int = 0) fails Overflow {
+  @track_key(:bytes(key), frequency)
+}
+
+// Tracks a key that's a number, as `track` does one that's text.
+pub fn Sketch.track_int(edit self, key: Int, frequency: Int = 0) fails Overflow {
+  @track_key(:number(key), frequency)
+}
+
+// Stops tracking a key that's text or bytes, and puts its count back into the counters. It does
+// nothing if the key isn't tracked.
+pub fn Sketch.release(edit self, key: [u8]) fails Overflow { @release_key(:bytes(key)) }
+
+// Releases a key that's a number, as `release` does one that's text.
+pub fn Sketch.release_int(edit self, key: Int) fails Overflow { @release_key(:number(key)) }
+
+fn Sketch.track_key(edit self, take key: AnyKey, frequency: Int) fails Overflow {
+  change = i128(@tracked.get(key) else 0) - frequency
+  if not counters.add_key_wide(edit @rows, key.fingerprint(@key_hash), change) { fail Overflow {} }
+  @tracked[key] = frequency
+}
+
+fn Sketch.release_key(edit self, key: AnyKey) fails Overflow {
+  count = @tracked.get(key) else return
+  if not counters.add_key_wide(edit @rows, key.fingerprint(@key_hash), count) { fail Overflow {} }
+  @tracked.swap_remove(key)
+}
+
+pub data TrackedKey { key: AnyKey, count: Int }
+
+// Lists the tracked keys: numbers from the lowest up, and then text and bytes in their bytes'
+// order.
+pub fn Sketch.tracked_keys(self) -> List<TrackedKey> {
+  var listed = @tracked.map((key, count) => TrackedKey { key, count })
+  listed.sort_by(each => each.key.rank())
+  listed
 }
 
 // Adds another sketch's stream to this one's, so that a table can be sketched in parts.
@@ -306,26 +367,38 @@ fn Sketch.median_product(self, other: Sketch) -> F64 {
 }
 
 // What's saved of a sketch. The hashes are made again from the seed.
-pub data Saved is Bytes { shape: Shape, total: Int, counters: List<List<Int>> }
+pub data Saved is Bytes {
+  shape: Shape,
+  total: Int,
+  counters: List<List<Int>>,
+  tracked: List<TrackedKey> = [],
+}
 
 pub Sketch is StandIn {
   fn stand_in(self) -> Saved {
-    Saved { shape: @shape, total: @total, counters: @rows.map(row => row.counters) }
+    Saved {
+      shape: @shape,
+      total: @total,
+      counters: @rows.map(row => row.counters),
+      tracked: @tracked_keys(),
+    }
   }
 
-  rejection = "must have as many rows and buckets as its shape says"
+  rejection = "must have as many rows and buckets as its shape says, and track no key twice"
 
   fn from_stand_in(take saved: Saved) -> Sketch? {
-    Saved { shape, total, counters: saved_rows } = take saved
+    Saved { shape, total, counters: saved_rows, tracked: listed } = take saved
     if saved_rows.size != shape.rows or saved_rows.any(row => row.size != shape.buckets) {
       return none
     }
 
+    tracked = Map.of_pairs(listed.map(each => (each.key, each.count)))
+    if tracked.size != listed.size { return none }
     rows = List.filled_by(shape.rows, at => {
       Row { hash: RowHash.new(shape.seed, at), counters: saved_rows[at] }
     })
 
-    Sketch { shape, total, key_hash: KeyHash.new(shape.seed), rows }
+    Sketch { shape, total, key_hash: KeyHash.new(shape.seed), rows, tracked }
   }
 }
 

@@ -13,6 +13,14 @@ internal fn AnyKey.fingerprint(self, hash: KeyHash) -> Fingerprint {
   }
 }
 
+// Keys are listed and saved in this order: numbers from the lowest up, and then bytes.
+internal fn AnyKey.rank(self) -> (Bool, Int, [u8]) {
+  match self {
+    :number(key) => (false, key, [])
+    :bytes(key) => (true, 0, key[..])
+  }
+}
+
 // What a list of candidates can hold, so that a caller gets hot keys back as the type that it gave.
 pub trait Candidate { any_key(self) -> AnyKey }
 

@@ -33,6 +33,16 @@ fn main() {
     for key in keys { names.insert(key) }
   })
 
+  // One key in 200 is tracked.
+  var tracking = Sketch(shape)
+  for number in 0..key_count by 200 { tracking.track(keys[number]) }
+  timed("insert, with 10,000 keys tracked", key_count, () => {
+    for key in keys { tracking.insert(key) }
+  })
+
+  for number in 0..key_count by 200 { tracking.release(keys[number]) }
+  if tracking != names { panic("releasing every key didn't give the plain sketch") }
+
   pairs = F64(key_count / 2) * 1000.0 * 2000.0
   timed("join_size", 1, () => check("join", left.join_size(right), pairs))
   check("self-join", names.self_join_size(), F64(key_count))

@@ -1,6 +1,6 @@
 import bytes
 import codec
-import joinsize { Saved, Shape, Sketch }
+import joinsize { Saved, Shape, Sketch, TrackedKey }
 
 test "a saved sketch loads, and carries on as the original would" (seed: u64, keys: List<Text>) {
   var sketch = Sketch(Shape { seed, rows: 3, buckets: 5 })
@@ -77,8 +77,51 @@ const old_sketch_hex =
 test "a sketch that an earlier release saved still loads, and its keys can be deleted" {
   saved = codec.from_hex(old_sketch_hex) else panic("it's hex")
   var sketch = bytes.try_decode<Sketch>(saved) else panic("it didn't load")
-  expect sketch.total == -990
+  expect sketch.total == -990 and sketch.tracked_keys().is_empty()
   sketch.delete("apple", 10)
   sketch.insert_int(42, 1000)
   expect sketch == Sketch(Shape { seed: 0xfedc_ba98_7654_3210, rows: 2, buckets: 3 })
+}
+
+test "tracked keys are saved, and the order that they were tracked in isn't" {
+  var first = Sketch(Shape { seed: 2027 }), second = copy first
+  first.track("x")
+  first.track_int(42)
+  first.track("42")
+  second.track("42")
+  second.track_int(42)
+  second.track("x")
+  for _ in 0..3 {
+    first.insert_int(42)
+    second.insert_int(42)
+  }
+
+  expect first == second and bytes.encode(first) == bytes.encode(second)
+  loaded = bytes.try_decode<Sketch>(bytes.encode(second)) else panic("it was just written")
+  expect loaded == first
+  expect loaded.tracked_keys() == [
+    TrackedKey { key: :number(42), count: 3 },
+    TrackedKey { key: :bytes("42".bytes), count: 0 },
+    TrackedKey { key: :bytes("x".bytes), count: 0 },
+  ]
+}
+
+test "any keys save the same bytes in either order" (texts: Set<List<u8>>, numbers: Set<Int>) {
+  var first = Sketch(Shape { seed: 1, rows: 2, buckets: 3 }), second = copy first
+  for key in texts { first.track(key, key.size) }
+  for key in numbers { first.track_int(key, key % 1000) }
+  for key in reverse numbers.keys() { second.track_int(key, key % 1000) }
+  for key in reverse texts.keys() { second.track(key, key.size) }
+  expect bytes.encode(first) == bytes.encode(second)
+}
+
+test "a saved sketch that tracks a key twice is refused" {
+  shape = Shape { seed: 1, rows: 1, buckets: 1 }
+  second_key = each(7, 8)
+  tracked: List<TrackedKey> = [
+    TrackedKey { key: :number(7), count: 1 },
+    TrackedKey { key: :number(second_key), count: 2 },
+  ]
+  saved = bytes.encode(Saved { shape, total: 0, counters: [[0]], tracked })
+  expect (bytes.try_decode<Sketch>(saved) is none) == (second_key == 7)
 }

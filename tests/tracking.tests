@@ -1,0 +1,108 @@
+// Tracking keys, on the cases that were asked for and at the limits of 64 bits.
+
+import joinsize { Overflow, Shape, Sketch, TrackedKey }
+
+const shape = Shape { seed: 2027 }
+const most = Int.max_value()
+const least = Int.min_value()
+
+fn sketch_of(frequencies: [(Str, Int)], tracking: [Str] = []) -> Sketch {
+  var sketch = Sketch(shape)
+  for key in tracking { sketch.track(key) }
+  for (key, count) in frequencies {
+    if count >= 0 { sketch.insert(key, count) } else { sketch.delete(key, -count) }
+  }
+
+  sketch
+}
+
+fn orders(tracking: [Str]) -> Sketch { sketch_of([("guest", 1000), ("ann", 30)], tracking) }
+
+fn counted(key: Str, count: Int) -> TrackedKey { TrackedKey { key: :bytes(key.bytes), count } }
+
+test "a tracked key moves its count and the total, and no counter" {
+  var sketch = orders(["guest"])
+  expect sketch.total == 1030 and sketch.tracked_keys() == [counted("guest", 1000)]
+  only_ann = sketch_of([("ann", 30)])
+  for row in 0..9 { expect sketch.counters(row) == only_ann.counters(row) }
+  sketch.delete("guest", 1000)
+  expect sketch.total == 30 and sketch.tracked_keys() == [counted("guest", 0)]
+}
+
+test "a wrong starting count is undone by releasing the key, or by tracking it again" {
+  var sketch = orders([])
+  sketch.track("guest", 900)
+  expect sketch.total == 1030
+  sketch.insert("guest", 5)
+  expect sketch.tracked_keys() == [counted("guest", 905)]
+
+  var released = copy sketch
+  released.release("guest")
+  expect released == sketch_of([("guest", 1005), ("ann", 30)])
+
+  var right = orders(["guest"])
+  right.insert("guest", 5)
+  sketch.track("guest", 1005)
+  expect sketch == right
+}
+
+test "releasing a key that isn't tracked does nothing" {
+  var sketch = orders(["guest"])
+  sketch.release("ann")
+  sketch.release_int(7)
+  expect sketch == orders(["guest"])
+}
+
+test "a count that wouldn't fit is refused, and so is a release" {
+  var sketch = Sketch(Shape { seed: 2027, rows: 1, buckets: 1 })
+  sketch.track("a")
+  sketch.insert("a", most)
+  sketch.delete("b", 5)
+  before = copy sketch
+  expect sketch.insert("a") fails Overflow {}
+  expect sketch.release("a") fails Overflow {}
+  expect sketch == before
+  sketch.insert("b", 5)
+  expect sketch.release("a") succeeds
+}
+
+test "a tracked key can't take the total past its limit" {
+  var sketch = sketch_of([("b", most)], ["a"])
+  expect sketch.insert("a") fails Overflow {}
+  expect sketch == sketch_of([("b", most)], ["a"])
+}
+
+test "a count can go from one end of its range to the other, if the counter has room" {
+  var sketch = Sketch(Shape { seed: u64(each(0..8)), rows: 1 })
+  sketch.insert("a")
+  is_positive = sketch.counters(0).has(1)
+  if is_positive { sketch.delete("a", 2) } else { sketch.delete("a") }
+  before = copy sketch
+
+  // These take the counter to one end of its range, and then to the other.
+  sketch.track("a", most)
+  sketch.track("a", least)
+  expect sketch.counters(0).has(if is_positive { most } else { least })
+  expect sketch.tracked_keys() == [counted("a", least)]
+  sketch.release("a")
+  expect sketch == before
+}
+
+test "tracking that would overflow a counter changes nothing" {
+  var sketch = sketch_of([("a", most)], each([], ["b"]))
+  before = copy sketch
+  expect sketch.track("a", -2) fails Overflow {}
+  expect sketch == before
+}
+
+// README.md warns of this seed, under which these two keys have the same fingerprint.
+test "a key with the same hash doesn't move a tracked key's count" {
+  var sketch = Sketch(Shape { seed: 2_691_343_689_449_507_777 })
+  twin = 7 + (1 << 32)
+  sketch.track_int(7)
+  sketch.insert_int(twin, 100)
+  sketch.release_int(twin)
+  expect sketch.tracked_keys() == [TrackedKey { key: :number(7), count: 0 }]
+  sketch.release_int(7)
+  expect sketch.frequency_int(7).interval().value == 100.0
+}
