@@ -6,6 +6,7 @@ must not panic
 
 import bytes { Bytes }
 import ./counters { Change, Row }
+import ./counts { Counts }
 import ./estimates
 import ./hashing { Fingerprint, KeyHash, RowHash }
 import ./keys { Candidate }
@@ -71,7 +72,7 @@ pub type Sketch {
   internal readonly rows: List<Row>,
   // The counts that are kept outside the rows. They go by whole keys, since fingerprints can
   // collide.
-  internal readonly tracked: Map<AnyKey, Int>,
+  internal readonly tracked: Counts,
 }
   claim @rows.size == @shape.rows
   claim every row in @rows { row.counters.size == @shape.buckets }
@@ -96,6 +97,15 @@ pub data Mismatch { ours: Shape, theirs: Shape }
 Mismatch is Shown {
   fn text(self) -> Text {
     "the sketches don't match: one has {@ours}, and the other {@theirs}"
+  }
+}
+
+// Only one of the two sketches tracks this key, so they can't be merged. Neither has changed.
+pub data TrackingMismatch { key: AnyKey }
+
+TrackingMismatch is Shown {
+  fn text(self) -> Text {
+    "the sketches can't be merged: only one tracks the key {@key}"
   }
 }
 
@@ -214,19 +224,23 @@ pub fn Sketch.tracked_keys(self) -> List<TrackedKey> {
   listed
 }
 
-// Adds another sketch's stream to this one's, so that a table can be sketched in parts.
-pub fn Sketch.merge(edit self, other: Sketch) fails Mismatch | Overflow {
+// Adds another sketch's stream to this one's, so that a table can be sketched in parts. Both have
+// to track the same keys.
+pub fn Sketch.merge(edit self, other: Sketch) fails Mismatch | TrackingMismatch | Overflow {
   claim (fails Mismatch) == (old @shape != other.shape)
   claim succeeds == (old @shape == other.shape and (old self).has_room_for_all(other))
   claim if succeeds { @is_sum_of(old self, other) } else { self == old self }
 
   @check_matches(other)
+  @check_tracks_same_keys(other)
   total = @total.checked_add(other.total) else fail Overflow {}
+  tracked = counts.sum(@tracked, other.tracked) else fail Overflow {}
   for at, row in @rows {
     if not row.can_add(other.rows[at]) { fail Overflow {} }
   }
 
   for at in 0..@rows.size { @rows[at].add(other.rows[at]) }
+  @tracked = tracked
   @total = total
 }
 
@@ -356,6 +370,13 @@ fn Sketch.frequency_margin(self, confidence: Confidence) -> F64 {
 
 fn Sketch.check_matches(self, other: Sketch) fails Mismatch {
   if @shape != other.shape { fail Mismatch { ours: @shape, theirs: other.shape } }
+}
+
+// It names the key that would be listed first, so that the order of tracking doesn't show.
+fn Sketch.check_tracks_same_keys(self, other: Sketch) fails TrackingMismatch {
+  unshared = counts.unshared(@tracked, other.tracked).keys()
+    + counts.unshared(other.tracked, @tracked).keys()
+  if unshared.min_by(key => key.rank()) is some(key) { fail TrackingMismatch { key } }
 }
 
 fn Sketch.median_product(self, other: Sketch) -> F64 {

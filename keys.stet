@@ -1,10 +1,24 @@
 // A key of any kind, for the calls that keep keys or return them.
 
+import bytes { Bytes }
+import codec
 import type_parts { Slice }
 import ./hashing { Fingerprint, KeyHash }
 
 // Text is kept as its bytes, since the two are the same key.
 pub type AnyKey = bytes(List<u8>) | number(Int)
+
+pub AnyKey is Bytes
+
+// The quotes keep the text "42" apart from the number.
+AnyKey is Shown {
+  fn text(self) -> Text {
+    match self {
+      :number(key) => "{key}"
+      :bytes(key) => if key.utf8() is some(text) { "\"{text}\"" } else { "0x{codec.hex(key)}" }
+    }
+  }
+}
 
 internal fn AnyKey.fingerprint(self, hash: KeyHash) -> Fingerprint {
   match self {

@@ -1,6 +1,6 @@
 // Tracking keys, on the cases that were asked for and at the limits of 64 bits.
 
-import joinsize { Overflow, Shape, Sketch, TrackedKey }
+import joinsize { Mismatch, Overflow, Shape, Sketch, TrackedKey, TrackingMismatch }
 
 const shape = Shape { seed: 2027 }
 const most = Int.max_value()
@@ -17,6 +17,10 @@ fn sketch_of(frequencies: [(Str, Int)], tracking: [Str] = []) -> Sketch {
 }
 
 fn orders(tracking: [Str]) -> Sketch { sketch_of([("guest", 1000), ("ann", 30)], tracking) }
+
+fn visits(tracking: [Str]) -> Sketch {
+  sketch_of([("guest", 2), ("ann", 200), ("cy", 50)], tracking)
+}
 
 fn counted(key: Str, count: Int) -> TrackedKey { TrackedKey { key: :bytes(key.bytes), count } }
 
@@ -105,4 +109,46 @@ test "a key with the same hash doesn't move a tracked key's count" {
   expect sketch.tracked_keys() == [TrackedKey { key: :number(7), count: 0 }]
   sketch.release_int(7)
   expect sketch.frequency_int(7).interval().value == 100.0
+}
+
+test "a merge needs both sides to track the same keys, and adds their counts" {
+  var ours = orders(["guest"]), theirs = visits([])
+  expect ours.merge(theirs) fails TrackingMismatch { key } and key == :bytes("guest".bytes)
+  expect theirs.merge(ours) fails TrackingMismatch { key } and key == :bytes("guest".bytes)
+  expect ours == orders(["guest"]) and theirs == visits([])
+
+  theirs.track("guest", 2)
+  expect theirs == visits(["guest"])
+  ours.merge(theirs)
+  expect ours.tracked_keys() == [counted("guest", 1002)] and ours.total == 1282
+  expect ours == sketch_of([("guest", 1002), ("ann", 230), ("cy", 50)], ["guest"])
+}
+
+test "a refused merge names the first key that only one side tracks, even with a count of zero" {
+  var ours = sketch_of([], ["a", "d", "c"]), theirs = sketch_of([], ["e", "b", "a"])
+  expect ours.merge(theirs) fails TrackingMismatch { key } and key == :bytes("b".bytes)
+  expect theirs.merge(ours) fails TrackingMismatch { key } and key == :bytes("b".bytes)
+}
+
+test "a merge reports a different shape, then different keys, and then an overflow" {
+  var sketch = sketch_of([("a", most)], ["a"])
+  expect sketch.merge(Sketch(Shape { seed: 1 })) fails Mismatch { .. }
+  expect sketch.merge(sketch_of([("a", 1)])) fails TrackingMismatch { .. }
+}
+
+test "a merge that would overflow a count or a counter leaves every count as it was" {
+  var sketch = sketch_of([("a", 1), ("b", -most), ("c", most - 1)], each(["a", "c"], ["a"]))
+  var other = copy sketch
+  other.insert("b", most)
+  other.delete("c", most - 9)
+  before = copy sketch
+  expect sketch.merge(other) fails Overflow {}
+  expect sketch == before
+}
+
+test "a refused merge says which key it was, whatever its kind" {
+  expect "{TrackingMismatch { key: :bytes("42".bytes) }}"
+    == `the sketches can't be merged: only one tracks the key "42"`
+  expect "{TrackingMismatch { key: :number(42) }}".ends_with("the key 42")
+  expect "{TrackingMismatch { key: :bytes([0xff, 0]) }}".ends_with("the key 0xff00")
 }
