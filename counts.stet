@@ -1,5 +1,6 @@
 // The tracked keys' counts, and the arithmetic on them.
 
+import math { ExactSum }
 import ./keys { AnyKey }
 
 pub type Counts = Map<AnyKey, Int>
@@ -16,4 +17,44 @@ pub fn sum(ours: Counts, theirs: Counts) -> Counts? {
   var sums = Counts()
   for key, count in ours { sums[key] = try count.checked_add(theirs[key]) }
   sums
+}
+
+// Adds the exact part of a join to the estimate of the rest. The products can pass an i128's range
+// and still cancel, and no margin covers them, so only the whole answer is rounded.
+pub fn plus_products(rest: F64, ours: Counts, theirs: Counts) -> F64 {
+  plus_shared(rest, ours, theirs, (our_count, their_count) => (i128(our_count), i128(their_count)))
+}
+
+// The same for the square of a distance.
+pub fn plus_squared_differences(rest: F64, ours: Counts, theirs: Counts) -> F64 {
+  plus_shared(rest, ours, theirs, (our_count, their_count) => {
+    difference = i128(our_count) - their_count
+    (difference, difference)
+  })
+}
+
+// Adds the product of two factors for each key that both sides track.
+fn plus_shared(
+  rest: F64,
+  ours: Counts,
+  theirs: Counts,
+  factors: fn(Int, Int) -> (i128, i128),
+) -> F64 {
+  if ours.is_empty() or theirs.is_empty() { return rest }
+  var whole = ExactSum()
+  whole.add(rest)
+  for key, our_count in ours {
+    their_count = theirs.get(key) else continue
+    (left, right) = factors(our_count, their_count)
+    for left_part in split(left) {
+      for right_part in split(right) { whole.add_product(left_part, right_part) }
+    }
+  }
+
+  whole.value()
+}
+
+// Two floats that add up to the number, which is exact for one of up to 85 bits.
+fn split(number: i128) -> [F64; 2] {
+  [F64(number >> 32) * F64(1 << 32), F64(number & 0xffff_ffff)]
 }

@@ -245,7 +245,7 @@ pub fn Sketch.merge(edit self, other: Sketch) fails Mismatch | TrackingMismatch 
 }
 
 // Estimates how many pairs the two streams would form on equal keys, which is the sum over the keys
-// of one frequency times the other.
+// of one frequency times the other. Keys that both sides track contribute exactly.
 pub fn Sketch.join_size(
   self,
   other: Sketch,
@@ -262,14 +262,15 @@ pub fn Sketch.join_size(
   @check_matches(other)
   error = margins.relative_error(@shape.rows, @shape.buckets, join_risk(confidence))
   scale = (@median_product(self) * other.median_product(other)).sqrt()
-  estimates.label(@median_product(other), margins.margin(scale, error))
+  size = counts.plus_products(@median_product(other), @tracked, other.tracked)
+  estimates.label(size, margins.margin(scale, error))
 }
 
 // A join's margin rests on three medians, which share the risk: its own, and each side's self-join.
 fn join_risk(confidence: Confidence) -> F64 { (1.0 - confidence) / 3.0 }
 
 // Estimates how many pairs the stream would form with itself, which is the sum of its squared
-// frequencies.
+// frequencies. Tracked keys contribute exactly.
 pub fn Sketch.self_join_size(self, confidence: Confidence = default_confidence) -> Estimate {
   spec median = @median_of_products(self)
 
@@ -277,8 +278,8 @@ pub fn Sketch.self_join_size(self, confidence: Confidence = default_confidence) 
   claim result.reports(median, margins.margin(median, @error_at(1.0 - confidence)))
 
   error = margins.relative_error(@shape.rows, @shape.buckets, 1.0 - confidence)
-  size = @median_product(self)
-  estimates.label(size, margins.margin(size, error))
+  rest = @median_product(self)
+  estimates.label(counts.plus_products(rest, @tracked, @tracked), margins.margin(rest, error))
 }
 
 // Estimates the self-join size divided by the total, which is how often the key of a randomly
@@ -299,7 +300,8 @@ pub fn Sketch.skew(self, confidence: Confidence = default_confidence) -> Estimat
 }
 
 // Estimates the Euclidean distance between the two streams' frequencies. What they have in common
-// cancels exactly, so the margin depends on the distance and not on how large the streams are.
+// cancels exactly, so the margin depends on the distance and not on how large the streams are. Keys
+// that both sides track contribute exactly.
 pub fn Sketch.distance(self, other: Sketch, confidence: Confidence = default_confidence) -> Estimate
     fails Mismatch {
   claim fails == (@shape != other.shape)
@@ -313,12 +315,14 @@ pub fn Sketch.distance(self, other: Sketch, confidence: Confidence = default_con
   error = margins.relative_error(@shape.rows, @shape.buckets, 1.0 - confidence)
   squares = List.filled_by(@rows.size, at => @rows[at].sum_of_squared_differences(other.rows[at]))
   square = margins.median(squares)
-  estimates.label(square.sqrt(), margins.root_margin(square, error))
+  whole = counts.plus_squared_differences(square, @tracked, other.tracked)
+  estimates.label(whole.sqrt(), margins.partial_root_margin(whole, square, error))
 }
 
-// Estimates the frequency of a key that's text or bytes.
+// Estimates the frequency of a key that's text or bytes. A tracked key's is its count, with no
+// margin.
 pub fn Sketch.frequency(self, key: [u8], confidence: Confidence = default_confidence) -> Estimate {
-  estimates.label(@median_counter(@key_hash.of_bytes(key)), @frequency_margin(confidence))
+  @frequency_of(:bytes(key), confidence)
 }
 
 // Estimates the frequency of a key that's a number.
@@ -327,14 +331,20 @@ pub fn Sketch.frequency_int(
   key: Int,
   confidence: Confidence = default_confidence,
 ) -> Estimate {
-  estimates.label(@median_counter(@key_hash.of_int(key)), @frequency_margin(confidence))
+  @frequency_of(:number(key), confidence)
+}
+
+fn Sketch.frequency_of(self, key: AnyKey, confidence: Confidence) -> Estimate {
+  if @tracked.get(key) is some(count) { return estimates.label(F64(count), 0.0) }
+  estimates.label(@median_counter(key), @frequency_margin(confidence))
 }
 
 // A candidate whose frequency is distinguishable from zero.
 pub data HotKey<K> { key: K, estimate: Estimate }
 
-// Returns the candidates whose frequency is distinguishable from zero, each once. The largest comes
-// first, ignoring sign, and ties keep the order given. The candidates can be text, bytes or Ints.
+// Returns the untracked candidates whose frequency is distinguishable from zero, each once. The
+// largest comes first, ignoring sign, and ties keep the order given. The candidates can be text,
+// bytes or Ints.
 pub fn Sketch.hot_keys<K: Candidate + Copy>(
   self,
   candidates: [K],
@@ -345,8 +355,8 @@ pub fn Sketch.hot_keys<K: Candidate + Copy>(
   var hot = List<HotKey<K>>(), found = Set<AnyKey>()
   for candidate in candidates {
     key = candidate.any_key()
-    if found.has(key) { continue }
-    estimate = estimates.label(@median_counter(key.fingerprint(@key_hash)), margin)
+    if @tracked.has(key) or found.has(key) { continue }
+    estimate = estimates.label(@median_counter(key), margin)
     if estimate is :about(_) {
       found.add(key)
       hot.push(HotKey { key: candidate, estimate })
@@ -357,8 +367,9 @@ pub fn Sketch.hot_keys<K: Candidate + Copy>(
   hot
 }
 
-fn Sketch.median_counter(self, key: Fingerprint) -> F64 {
-  margins.median(@rows.map(row => row.signed_counter(key)))
+fn Sketch.median_counter(self, key: AnyKey) -> F64 {
+  fingerprint = key.fingerprint(@key_hash)
+  margins.median(@rows.map(row => row.signed_counter(fingerprint)))
 }
 
 // A key's frequency is the size of a join with one copy of it, whose own self-join size is 1. So it

@@ -26,6 +26,16 @@ pub fn root_margin(square: F64, error: F64) -> F64 {
   (square + margin(square, error)).sqrt() - square.sqrt()
 }
 
+// The same for the root of `whole`, of which only `square` is estimated and the rest is exact. The
+// upper side is still the longer one.
+pub fn partial_root_margin(whole: F64, square: F64, error: F64) -> F64 {
+  if whole == square or not error < 1.0 { return root_margin(square, error) }
+
+  // Subtracting the two roots would lose a margin that's small beside the exact part.
+  extra = margin(square, error)
+  extra / ((whole + extra).sqrt() + whole.sqrt())
+}
+
 // How many buckets bring a margin down to this fraction of its scale. It undoes `margin` and then
 // `relative_error`.
 pub fn buckets_needed(rows: Int, fraction: F64, risk: F64) -> F64 {

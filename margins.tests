@@ -47,3 +47,11 @@ test "a margin allows for its own scale being too low" {
   expect margin(0.0, 0.25) == 0.0
   expect margin(0.0, each(1.0, 3.0)) == F64.infinity()
 }
+
+test "an exact part narrows a root's margin, and never rounds it away" {
+  expect partial_root_margin(75.0, 75.0, 0.25) == root_margin(75.0, 0.25)
+  expect partial_root_margin(144.0, 75.0, 0.25) == 1.0
+  expect (partial_root_margin(1e36, 75.0, 0.25) / 12.5e-18).is_near(1.0, 1e-12)
+  expect partial_root_margin(144.0, 0.0, 0.25) == 0.0
+  expect partial_root_margin(144.0, each(0.0, 75.0), 1.0) == F64.infinity()
+}

@@ -86,3 +86,35 @@ test "a sketch that's too small finds no hot keys" {
   sketch.insert("a", 1000)
   expect sketch.hot_keys(["a"]).is_empty()
 }
+
+test "once the hot keys are tracked, the next round finds smaller ones" {
+  var sketch = letters()
+  for (key, frequency) in [("a", 500), ("b", -900), ("d", 500)] { sketch.track(key, frequency) }
+  sketch.track_int(7, 600)
+  hot = sketch.hot_keys(["c", "d", "a", "b", "a", "7"])
+  expect values(hot) == [("c", 3.0)] and hot[0].estimate.interval().margin < 0.2
+}
+
+test "a tracked key isn't found again, even if a wrong count left copies in the counters" {
+  var sketch = letters()
+  sketch.track("a", 1)
+  sketch.track_int(7)
+  expect values(sketch.hot_keys(["a", "d"])) == [("d", 500.0)]
+  expect sketch.hot_keys([7]).is_empty()
+}
+
+test "setting a guest customer aside makes a useless estimate useful" {
+  var customers = Sketch(shape), orders = Sketch(shape)
+  ids = List.filled_by(200_000, id => id)
+  for id in ids {
+    customers.insert_int(id)
+    orders.insert_int(id, if id == 0 { 222_222 } else { 10 })
+  }
+
+  expect "{orders.join_size(customers)}" == "indistinguishable from zero (3112240 ± 6355921)"
+  expect values(orders.hot_keys(ids)) == [(0, 222_262.0)]
+  orders.track_int(0, 222_222)
+  customers.track_int(0, 1)
+  join = orders.join_size(customers)
+  expect "{join}" == "2193632 ± 126942" and join.interval().has(2_222_212.0)
+}

@@ -1,6 +1,6 @@
 // Tracking keys, on the cases that were asked for and at the limits of 64 bits.
 
-import joinsize { Mismatch, Overflow, Shape, Sketch, TrackedKey, TrackingMismatch }
+import joinsize { Interval, Mismatch, Overflow, Shape, Sketch, TrackedKey, TrackingMismatch }
 
 const shape = Shape { seed: 2027 }
 const most = Int.max_value()
@@ -151,4 +151,41 @@ test "a refused merge says which key it was, whatever its kind" {
     == `the sketches can't be merged: only one tracks the key "42"`
   expect "{TrackingMismatch { key: :number(42) }}".ends_with("the key 42")
   expect "{TrackingMismatch { key: :bytes([0xff, 0]) }}".ends_with("the key 0xff00")
+}
+
+test "keys that both sides track contribute exactly, and only the rest give a margin" {
+  (ours, theirs) = (orders(["guest"]), visits(["guest"]))
+  expect "{ours.join_size(theirs)}" == "8000 ± 398"
+  expect "{ours.distance(theirs)}" == "1013.61 ± 0.87"
+  expect "{ours.self_join_size()}" == "1000900 ± 51"
+  expect ours.skew() is some(skew) and "{skew}" == "971.748 ± 0.049"
+  expect ours.frequency("guest") == :about(Interval { value: 1000.0, margin: 0.0 })
+}
+
+test "the zero label is judged on the whole answer" {
+  ours = sketch_of([("guest", -3000), ("ann", 30)], ["guest"])
+  expect "{ours.join_size(visits(["guest"]))}" == "indistinguishable from zero (0 ± 398)"
+  only_bo = sketch_of([("guest", 1000), ("bo", 30)], ["guest"])
+  expect "{only_bo.join_size(visits(["guest"]))}" == "2000 ± 398"
+}
+
+test "large exact products that nearly cancel aren't rounded first" {
+  ours = sketch_of([("a", 3_000_000_001), ("b", -3_000_000_000)], ["a", "b"])
+  theirs = sketch_of([("a", 3_000_000_001), ("b", 3_000_000_002)], ["a", "b"])
+  expect ours.join_size(theirs) == :about(Interval { value: 1.0, margin: 0.0 })
+}
+
+test "the exact part and the rest are rounded together" {
+  ours = sketch_of([("a", (1 << 53) + 1), ("b", 1)], ["a"])
+  theirs = sketch_of([("a", 1), ("b", 1)], ["a"])
+  expect ours.join_size(theirs).interval().value == F64((1 << 53) + 2)
+}
+
+test "in a sketch that's too small, only a tracked key's frequency has a finite margin" {
+  var sketch = Sketch(Shape { seed: 1, rows: 1, buckets: 1 })
+  sketch.track_int(7)
+  expect "{sketch.frequency_int(7)}" == "indistinguishable from zero (0 ± 0)"
+  sketch.delete_int(7, 4)
+  expect "{sketch.frequency_int(7)}" == "-4 ± 0"
+  expect "{sketch.self_join_size()}" == "indistinguishable from zero (16 ± infinity)"
 }
