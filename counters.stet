@@ -11,7 +11,7 @@ pub type WideChange = i128 where -(1 << 64) < it < 1 << 64
 
 pub data Row { hash: RowHash, counters: List<Int> } where 1 <= counters.size <= 1 << 32
 
-inline fn Row.slot(self, key: Fingerprint) -> Slot { @hash.slot(key, @counters.size) }
+pub inline fn Row.slot(self, key: Fingerprint) -> Slot { @hash.slot(key, @counters.size) }
 
 // Changes a key's counter in every row. If one would overflow, it returns false and changes none.
 pub fn add_key(edit rows: [Row], key: Fingerprint, change: Change) -> Bool {

@@ -11,6 +11,7 @@ import ./estimates
 import ./hashing { Fingerprint, KeyHash, RowHash }
 import ./keys { Candidate }
 import ./margins
+import ./rest { Released, Rest }
 
 // Either `:about(interval)` or `:indistinguishable_from_zero(interval)`.
 pub type Estimate = estimates.Estimate
@@ -245,7 +246,8 @@ pub fn Sketch.merge(edit self, other: Sketch) fails Mismatch | TrackingMismatch 
 }
 
 // Estimates how many pairs the two streams would form on equal keys, which is the sum over the keys
-// of one frequency times the other. Keys that both sides track contribute exactly.
+// of one frequency times the other. Keys that both sides track contribute exactly, and one that
+// only one side tracks is treated as if released.
 pub fn Sketch.join_size(
   self,
   other: Sketch,
@@ -261,8 +263,9 @@ pub fn Sketch.join_size(
 
   @check_matches(other)
   error = margins.relative_error(@shape.rows, @shape.buckets, join_risk(confidence))
-  scale = (@median_product(self) * other.median_product(other)).sqrt()
-  size = counts.plus_products(@median_product(other), @tracked, other.tracked)
+  (ours, theirs) = (@rest_beside(other), other.rest_beside(self))
+  scale = (ours.median_product(ours) * theirs.median_product(theirs)).sqrt()
+  size = counts.plus_products(ours.median_product(theirs), @tracked, other.tracked)
   estimates.label(size, margins.margin(scale, error))
 }
 
@@ -278,8 +281,8 @@ pub fn Sketch.self_join_size(self, confidence: Confidence = default_confidence) 
   claim result.reports(median, margins.margin(median, @error_at(1.0 - confidence)))
 
   error = margins.relative_error(@shape.rows, @shape.buckets, 1.0 - confidence)
-  rest = @median_product(self)
-  estimates.label(counts.plus_products(rest, @tracked, @tracked), margins.margin(rest, error))
+  size = @untracked_self_join()
+  estimates.label(counts.plus_products(size, @tracked, @tracked), margins.margin(size, error))
 }
 
 // Estimates the self-join size divided by the total, which is how often the key of a randomly
@@ -301,7 +304,7 @@ pub fn Sketch.skew(self, confidence: Confidence = default_confidence) -> Estimat
 
 // Estimates the Euclidean distance between the two streams' frequencies. What they have in common
 // cancels exactly, so the margin depends on the distance and not on how large the streams are. Keys
-// that both sides track contribute exactly.
+// that are tracked are treated as in `join_size`.
 pub fn Sketch.distance(self, other: Sketch, confidence: Confidence = default_confidence) -> Estimate
     fails Mismatch {
   claim fails == (@shape != other.shape)
@@ -313,8 +316,7 @@ pub fn Sketch.distance(self, other: Sketch, confidence: Confidence = default_con
 
   @check_matches(other)
   error = margins.relative_error(@shape.rows, @shape.buckets, 1.0 - confidence)
-  squares = List.filled_by(@rows.size, at => @rows[at].sum_of_squared_differences(other.rows[at]))
-  square = margins.median(squares)
+  square = @rest_beside(other).median_squared_difference(other.rest_beside(self))
   whole = counts.plus_squared_differences(square, @tracked, other.tracked)
   estimates.label(whole.sqrt(), margins.partial_root_margin(whole, square, error))
 }
@@ -376,7 +378,7 @@ fn Sketch.median_counter(self, key: AnyKey) -> F64 {
 // has that join's margin, which is the same for every key.
 fn Sketch.frequency_margin(self, confidence: Confidence) -> F64 {
   error = margins.relative_error(@shape.rows, @shape.buckets, join_risk(confidence))
-  margins.margin(@median_product(self).sqrt(), error)
+  margins.margin(@untracked_self_join().sqrt(), error)
 }
 
 fn Sketch.check_matches(self, other: Sketch) fails Mismatch {
@@ -390,12 +392,18 @@ fn Sketch.check_tracks_same_keys(self, other: Sketch) fails TrackingMismatch {
   if unshared.min_by(key => key.rank()) is some(key) { fail TrackingMismatch { key } }
 }
 
-fn Sketch.median_product(self, other: Sketch) -> F64 {
-  proved require @shape == other.shape
+// A key that only we track is in their counters, so it can only meet them in ours.
+fn Sketch.rest_beside(self, other: Sketch) -> Rest {
+  released = counts.unshared(@tracked, other.tracked)
+    .map((key, count) => Released { key: key.fingerprint(@key_hash), count })
+  Rest { rows: @rows, released }
+}
 
-  claim identical(result, @median_of_products(other))
+fn Sketch.untracked_self_join(self) -> F64 {
+  claim identical(result, @median_of_products(self))
 
-  margins.median(List.filled_by(@rows.size, at => @rows[at].sum_of_products(other.rows[at])))
+  untracked = Rest { rows: @rows, released: [] }
+  untracked.median_product(untracked)
 }
 
 // What's saved of a sketch. The hashes are made again from the seed.

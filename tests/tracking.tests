@@ -189,3 +189,38 @@ test "in a sketch that's too small, only a tracked key's frequency has a finite 
   expect "{sketch.frequency_int(7)}" == "-4 ± 0"
   expect "{sketch.self_join_size()}" == "indistinguishable from zero (16 ± infinity)"
 }
+
+test "a key that only one side tracks is treated as if released" {
+  (ours, theirs) = (orders(["guest"]), visits([]))
+  plain = orders([]).join_size(theirs)
+  expect "{plain}" == "indistinguishable from zero (8000 ± 13281)"
+  expect ours.join_size(theirs) == plain and theirs.join_size(ours) == plain
+  expect ours.distance(theirs) == orders([]).distance(theirs)
+  expect theirs.distance(ours) == orders([]).distance(theirs)
+}
+
+test "each side can track keys of its own, beside those that both do" {
+  (ours, theirs) = (orders(["guest", "ann"]), visits(["cy", "guest"]))
+  expect ours.join_size(theirs) == orders(["guest"]).join_size(visits(["guest"]))
+  expect ours.distance(theirs) == orders(["guest"]).distance(visits(["guest"]))
+}
+
+test "a key that couldn't be released still counts in a join and a distance" {
+  var sketch = Sketch(Shape { seed: 2027, rows: 1, buckets: 1 }), other = copy sketch
+  sketch.track("a")
+  sketch.insert("a", most)
+  sketch.delete("b", 5)
+  other.insert("a")
+  wanted = Interval { value: 2.0.powi(63), margin: F64.infinity() }
+  expect sketch.join_size(other) == :indistinguishable_from_zero(wanted)
+  expect other.distance(sketch) == :indistinguishable_from_zero(wanted)
+}
+
+test "a key that's treated as released can take its counters far past 64 bits" {
+  // Half of the copies of "a" end up in its count, and half in the counters.
+  var ours = sketch_of([("a", most), ("b", -most)])
+  ours.track("a")
+  ours.insert("a", most)
+  expect ours.release("a") fails Overflow {}
+  expect ours.join_size(sketch_of([("a", 1)])) is :about(pairs) and pairs.value == 2.0.powi(64)
+}
