@@ -17,6 +17,26 @@ fn timed<E>(name: Str, calls: Int, work: fn() fails E) fails E {
   Console.print("{name}: {nanoseconds.to_fixed(0)} ns each")
 }
 
+// Tracks all of the left's keys, first on that side alone, and then those in common on both.
+fn check_many_tracked(left: Sketch, right: Sketch, pairs: F64) {
+  var ours = copy left, theirs = copy right
+  timed("track_int", key_count, () => {
+    for key in reverse 0..key_count { ours.track_int(key, 1000) }
+  })
+
+  if ours.join_size(right) != left.join_size(right) { panic("one side's tracking changed a join") }
+  for key in key_count / 2..key_count { theirs.track_int(key, 2000) }
+  check("join, with the common keys tracked", ours.join_size(theirs), pairs)
+
+  var loaded = bytes.try_decode<Sketch>(bytes.encode(ours)) else panic("it didn't load")
+  if loaded != ours { panic("the tracked keys didn't load as they were saved") }
+  loaded.merge(ours)
+  check("self-join, with every key tracked", loaded.self_join_size(), F64(key_count) * 4e6)
+
+  for key in 0..key_count { ours.release_int(key) }
+  if ours != left { panic("releasing every key didn't give the plain sketch") }
+}
+
 fn main() {
   shape = Shape { seed: 1 }
   var left = Sketch(shape), right = Sketch(shape), names = Sketch(shape)
@@ -53,6 +73,8 @@ fn main() {
   timed("hot_keys", key_count, () => {
     if skewed.hot_keys(keys).map(hot => hot.key) != [keys[77]] { panic("the hot keys are wrong") }
   })
+
+  check_many_tracked(left, right, pairs)
 
   var loaded = bytes.try_decode<Sketch>(bytes.encode(names)) else panic("it didn't load")
   for key in reverse keys { loaded.delete(key) }

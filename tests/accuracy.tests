@@ -139,3 +139,62 @@ test "a number doesn't join with its digits or its bytes" {
 
   expect numbers.join_size(spelled) is :indistinguishable_from_zero(_)
 }
+
+test "a frequency's margin holds, for a key that makes it miss" {
+  (rows, risk) = each((1, 0.3), (3, 0.01))
+  confidence = Confidence.of(1.0 - risk) else panic("the risk is between 0 and 1")
+  var misses = 0
+  for seed in 0..2000 {
+    var sketch = Sketch(Shape { seed: u64(seed), rows, buckets: 256 })
+    sketch.insert("a", 1000)
+    sketch.insert("b", 10)
+    misses += is_miss(sketch.frequency("b", confidence), 10.0)
+  }
+
+  expect rows > 1 or misses > 0
+  expect F64(misses) <= 2000.0 * risk
+}
+
+// These are README.md's rounds. With `confirms` off, they track whatever the estimates pick.
+fn track_hot_keys(
+  edit sketch: Sketch,
+  counts: Frequencies,
+  confidence: Confidence,
+  confirms: Bool = true,
+) {
+  for _ in 0..3 {
+    for hot in sketch.hot_keys(counts.keys(), confidence) {
+      if not confirms or F64(counts[hot.key]).abs() > hot.estimate.interval().margin {
+        sketch.track_int(hot.key, counts[hot.key])
+      }
+    }
+  }
+}
+
+test "the margins still hold after rounds of finding, counting and tracking" {
+  (left, right) = (frequencies(each(Stream.zipf, :two_heavy_keys)), frequencies(:zipf))
+  var misses = [0; 4]
+  for seed in 0..100 {
+    shape = Shape { seed: u64(seed), rows: 5, buckets: 512 }
+    var ours = sketch_of(left, shape), theirs = sketch_of(right, shape)
+    track_hot_keys(edit ours, left, 0.99)
+    track_hot_keys(edit theirs, right, 0.99)
+    expect ours.tracked_keys().size >= 2
+    misses[0] += is_miss(ours.join_size(theirs), exact_join(left, right))
+    misses[1] += is_miss(ours.self_join_size(), exact_join(left, left))
+    misses[2] += is_miss(ours.distance(theirs), exact_distance(left, right))
+    misses[3] += is_miss(ours.frequency_int(299), F64(left[299]))
+  }
+
+  expect misses.all(count => count <= 1)
+}
+
+// No key here is hot, so those that seem so have only collided. Tracking them takes out the errors
+// that raise the estimate, and leaves those that lower it. README.md warns of this.
+test "tracking keys merely for their estimates breaks a margin, and checking their counts doesn't" {
+  counts = Map.of_pairs(List.filled_by(3500, key => (key, 10)))
+  confirms = each(false, true)
+  var sketch = sketch_of(counts, Shape { seed: u64(each(1..=3)), rows: 1, buckets: 65_536 })
+  track_hot_keys(edit sketch, counts, 0.9, confirms)
+  expect sketch.self_join_size(0.9).interval().has(exact_join(counts, counts)) == confirms
+}
