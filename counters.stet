@@ -49,6 +49,11 @@ fn take_back(edit rows: [Row], key: Fingerprint, change: Change) {
 // Does what `add_key` does, for a change that may not fit in an Int though its result does. It's
 // kept apart so that insertions don't pay for the wider arithmetic.
 pub fn add_key_wide(edit rows: [Row], key: Fingerprint, change: WideChange) -> Bool {
+  claim result == every row in old rows { has_room(row, key, change) }
+  claim every at, row in rows {
+    is_moved(old rows[at], row, key, if result { change } else { 0 })
+  }
+
   if rows.any(row => Int.of(row.moved_counter(key, change)) is none) { return false }
   for at in 0..rows.size {
     bucket = rows[at].slot(key).bucket
@@ -120,6 +125,12 @@ pub spec fn lines_up(ours: Row, theirs: Row) -> Bool {
 
 // The claims don't call `Row.slot`, so that a slip there can't change them too.
 pub spec fn slot_in(row: Row, key: Fingerprint) -> Slot { row.hash.slot(key, row.counters.size) }
+
+// What some copies of a key add to one counter.
+pub spec fn effect(row: Row, bucket: Int, key: Fingerprint, copies: Int) -> Int {
+  slot = slot_in(row, key)
+  if slot.bucket == bucket { slot.sign * copies } else { 0 }
+}
 
 pub spec fn has_room(row: Row, key: Fingerprint, change: Int) -> Bool {
   slot = slot_in(row, key)

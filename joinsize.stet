@@ -112,7 +112,7 @@ TrackingMismatch is Shown {
 
 // Returns the sketch of an empty stream.
 pub fn Sketch.new(shape: Shape) -> Sketch {
-  claim result.shape == shape and result.total == 0
+  claim result.shape == shape and result.total == 0 and result.tracked.is_empty()
   claim every row in result.rows { row.counters.all(counter => counter == 0) }
 
   rows = List.filled_by(shape.rows, row => {
@@ -133,7 +133,7 @@ pub fn Sketch.counters(self, row: Size) -> [Int] {
 
 // Inserts a key that's text or bytes.
 pub fn Sketch.insert(edit self, key: [u8], count: Count = 1) fails Overflow {
-  claim @is_updated_from(old self, @key_hash.of_bytes(key), count, succeeds)
+  claim @is_updated_from(old self, :bytes(key), count, succeeds)
 
   @update_bytes(key, count)
 }
@@ -141,27 +141,29 @@ pub fn Sketch.insert(edit self, key: [u8], count: Count = 1) fails Overflow {
 // Deletes a key that's text or bytes. A sketch can't tell whether the key was ever inserted, and if
 // it wasn't, its frequency becomes negative.
 pub fn Sketch.delete(edit self, key: [u8], count: Count = 1) fails Overflow {
-  claim @is_updated_from(old self, @key_hash.of_bytes(key), -count, succeeds)
+  claim @is_updated_from(old self, :bytes(key), -count, succeeds)
 
   @update_bytes(key, -count)
 }
 
 // Inserts a key that's a number. The number 42 and the text "42" are different keys.
 pub fn Sketch.insert_int(edit self, key: Int, count: Count = 1) fails Overflow {
-  claim @is_updated_from(old self, @key_hash.of_int(key), count, succeeds)
+  claim @is_updated_from(old self, :number(key), count, succeeds)
 
   @update(:number(key), count)
 }
 
 // Deletes a key that's a number, as `delete` does one that's text.
 pub fn Sketch.delete_int(edit self, key: Int, count: Count = 1) fails Overflow {
-  claim @is_updated_from(old self, @key_hash.of_int(key), -count, succeeds)
+  claim @is_updated_from(old self, :number(key), -count, succeeds)
 
   @update(:number(key), -count)
 }
 
 // An AnyKey takes a copy of the bytes, which a sketch that tracks nothing can do without.
 fn Sketch.update_bytes(edit self, key: [u8], change: Change) fails Overflow {
+  claim @is_updated_from(old self, :bytes(key), change, succeeds)
+
   if @tracked.is_empty() {
     @update_counters(@key_hash.of_bytes(key), change)
   } else {
@@ -170,6 +172,8 @@ fn Sketch.update_bytes(edit self, key: [u8], change: Change) fails Overflow {
 }
 
 fn Sketch.update(edit self, key: AnyKey, change: Change) fails Overflow {
+  claim @is_updated_from(old self, key, change, succeeds)
+
   edit count = @tracked.get(key) else return @update_counters(key.fingerprint(@key_hash), change)
   total = @total.checked_add(change) else fail Overflow {}
   count = count.checked_add(change) else fail Overflow {}
@@ -177,7 +181,14 @@ fn Sketch.update(edit self, key: AnyKey, change: Change) fails Overflow {
 }
 
 fn Sketch.update_counters(edit self, key: Fingerprint, change: Change) fails Overflow {
-  claim @is_updated_from(old self, key, change, succeeds)
+  claim succeeds == (counters.fits(old @total + change) and (old self).rows_have_room(key, change))
+  claim if succeeds {
+    @total == old @total + change and @has_rows_moved_from(old self, key, change)
+  } else {
+    self == old self
+  }
+
+  claim identical(@tracked, old @tracked)
 
   total = @total.checked_add(change) else fail Overflow {}
   if not counters.add_key(edit @rows, key, change) { fail Overflow {} }
@@ -188,28 +199,44 @@ fn Sketch.update_counters(edit self, key: Fingerprint, change: Change) fails Ove
 // frequency so far, and that many copies leave the counters. It's taken on trust, and a wrong one
 // gives wrong answers until the key is released or tracked again, which replaces its count.
 pub fn Sketch.track(edit self, key: [u8], frequency: Int = 0) fails Overflow {
+  claim @is_recounted_from(old self, :bytes(key), frequency, succeeds)
+
   @track_key(:bytes(key), frequency)
 }
 
 // Tracks a key that's a number, as `track` does one that's text.
 pub fn Sketch.track_int(edit self, key: Int, frequency: Int = 0) fails Overflow {
+  claim @is_recounted_from(old self, :number(key), frequency, succeeds)
+
   @track_key(:number(key), frequency)
 }
 
 // Stops tracking a key that's text or bytes, and puts its count back into the counters. It does
 // nothing if the key isn't tracked.
-pub fn Sketch.release(edit self, key: [u8]) fails Overflow { @release_key(:bytes(key)) }
+pub fn Sketch.release(edit self, key: [u8]) fails Overflow {
+  claim @is_recounted_from(old self, :bytes(key), none, succeeds)
+
+  @release_key(:bytes(key))
+}
 
 // Releases a key that's a number, as `release` does one that's text.
-pub fn Sketch.release_int(edit self, key: Int) fails Overflow { @release_key(:number(key)) }
+pub fn Sketch.release_int(edit self, key: Int) fails Overflow {
+  claim @is_recounted_from(old self, :number(key), none, succeeds)
+
+  @release_key(:number(key))
+}
 
 fn Sketch.track_key(edit self, take key: AnyKey, frequency: Int) fails Overflow {
+  claim @is_recounted_from(old self, old key, frequency, succeeds)
+
   change = i128(@tracked.get(key) else 0) - frequency
   if not counters.add_key_wide(edit @rows, key.fingerprint(@key_hash), change) { fail Overflow {} }
   @tracked[key] = frequency
 }
 
 fn Sketch.release_key(edit self, key: AnyKey) fails Overflow {
+  claim @is_recounted_from(old self, key, none, succeeds)
+
   count = @tracked.get(key) else return
   if not counters.add_key_wide(edit @rows, key.fingerprint(@key_hash), count) { fail Overflow {} }
   @tracked.swap_remove(key)
@@ -220,7 +247,11 @@ pub data TrackedKey { key: AnyKey, count: Int }
 // Lists the tracked keys: numbers from the lowest up, and then text and bytes in their bytes'
 // order.
 pub fn Sketch.tracked_keys(self) -> List<TrackedKey> {
-  var listed = @tracked.map((key, count) => TrackedKey { key, count })
+  claim result.size == @tracked.size and result.all_distinct(each => each.key)
+  claim every each in result { @tracked.get(each.key) == each.count }
+  claim every key, _ in @tracked { result.any(each => each.key == key) }
+
+  var listed = @tracked.entry_list().map(entry => TrackedKey { key: entry.key, count: entry.value })
   listed.sort_by(each => each.key.rank())
   listed
 }
@@ -228,8 +259,13 @@ pub fn Sketch.tracked_keys(self) -> List<TrackedKey> {
 // Adds another sketch's stream to this one's, so that a table can be sketched in parts. Both have
 // to track the same keys.
 pub fn Sketch.merge(edit self, other: Sketch) fails Mismatch | TrackingMismatch | Overflow {
+  spec has_same_keys = counts.have_same_keys(old @tracked, other.tracked)
+
   claim (fails Mismatch) == (old @shape != other.shape)
-  claim succeeds == (old @shape == other.shape and (old self).has_room_for_all(other))
+  claim (fails TrackingMismatch) == (old @shape == other.shape and not has_same_keys)
+  claim if fails TrackingMismatch { key } { @tracked.has(key) != other.tracked.has(key) }
+  claim succeeds
+    == (old @shape == other.shape and has_same_keys and (old self).has_room_for_all(other))
   claim if succeeds { @is_sum_of(old self, other) } else { self == old self }
 
   @check_matches(other)
@@ -256,6 +292,16 @@ pub fn Sketch.join_size(
   claim fails == (@shape != other.shape)
   claim if succeeds { result.is_labeled_correctly() }
   claim if succeeds {
+    (ours, theirs) = (@rest_beside(other), other.rest_beside(self))
+    largest = (ours.median_of_products(ours) * theirs.median_of_products(theirs)).sqrt()
+    margin = margins.margin(largest, @error_at((1.0 - confidence) / 3.0))
+    result.reports(
+      counts.plus_products(ours.median_of_products(theirs), @tracked, other.tracked),
+      margin,
+    )
+  }
+
+  claim if succeeds and @tracked.is_empty() and other.tracked.is_empty() {
     largest = (@median_of_products(self) * other.median_of_products(other)).sqrt()
     margin = margins.margin(largest, @error_at((1.0 - confidence) / 3.0))
     result.reports(@median_of_products(other), margin)
@@ -264,6 +310,9 @@ pub fn Sketch.join_size(
   @check_matches(other)
   error = margins.relative_error(@shape.rows, @shape.buckets, join_risk(confidence))
   (ours, theirs) = (@rest_beside(other), other.rest_beside(self))
+  proof reads_rows_alone(self, other)
+  proof reads_rows_alone(self, self)
+  proof reads_rows_alone(other, other)
   scale = (ours.median_product(ours) * theirs.median_product(theirs)).sqrt()
   size = counts.plus_products(ours.median_product(theirs), @tracked, other.tracked)
   estimates.label(size, margins.margin(scale, error))
@@ -278,7 +327,11 @@ pub fn Sketch.self_join_size(self, confidence: Confidence = default_confidence) 
   spec median = @median_of_products(self)
 
   claim result.is_labeled_correctly()
-  claim result.reports(median, margins.margin(median, @error_at(1.0 - confidence)))
+  claim result.reports(
+    counts.plus_products(median, @tracked, @tracked),
+    margins.margin(median, @error_at(1.0 - confidence)),
+  )
+  claim if @tracked.is_empty() { identical(result.interval().value, median) }
 
   error = margins.relative_error(@shape.rows, @shape.buckets, 1.0 - confidence)
   size = @untracked_self_join()
@@ -310,12 +363,22 @@ pub fn Sketch.distance(self, other: Sketch, confidence: Confidence = default_con
   claim fails == (@shape != other.shape)
   claim if succeeds { result.is_labeled_correctly() }
   claim if succeeds {
+    median = @rest_beside(other).median_of_squared_differences(other.rest_beside(self))
+    whole = counts.plus_squared_differences(median, @tracked, other.tracked)
+    result.reports(
+      whole.sqrt(),
+      margins.partial_root_margin(whole, median, @error_at(1.0 - confidence)),
+    )
+  }
+
+  claim if succeeds and @tracked.is_empty() and other.tracked.is_empty() {
     median = @median_of_squared_differences(other)
     result.reports(median.sqrt(), margins.root_margin(median, @error_at(1.0 - confidence)))
   }
 
   @check_matches(other)
   error = margins.relative_error(@shape.rows, @shape.buckets, 1.0 - confidence)
+  proof reads_rows_alone(self, other)
   square = @rest_beside(other).median_squared_difference(other.rest_beside(self))
   whole = counts.plus_squared_differences(square, @tracked, other.tracked)
   estimates.label(whole.sqrt(), margins.partial_root_margin(whole, square, error))
@@ -324,6 +387,8 @@ pub fn Sketch.distance(self, other: Sketch, confidence: Confidence = default_con
 // Estimates the frequency of a key that's text or bytes. A tracked key's is its count, with no
 // margin.
 pub fn Sketch.frequency(self, key: [u8], confidence: Confidence = default_confidence) -> Estimate {
+  claim @is_frequency_of(:bytes(key), confidence, result)
+
   @frequency_of(:bytes(key), confidence)
 }
 
@@ -333,10 +398,14 @@ pub fn Sketch.frequency_int(
   key: Int,
   confidence: Confidence = default_confidence,
 ) -> Estimate {
+  claim @is_frequency_of(:number(key), confidence, result)
+
   @frequency_of(:number(key), confidence)
 }
 
 fn Sketch.frequency_of(self, key: AnyKey, confidence: Confidence) -> Estimate {
+  claim @is_frequency_of(key, confidence, result)
+
   if @tracked.get(key) is some(count) { return estimates.label(F64(count), 0.0) }
   estimates.label(@median_counter(key), @frequency_margin(confidence))
 }
@@ -352,10 +421,30 @@ pub fn Sketch.hot_keys<K: Candidate + Copy>(
   candidates: [K],
   confidence: Confidence = default_confidence,
 ) -> List<HotKey<K>> {
+  claim every each in result {
+    not @tracked.has(each.key.any_key())
+      and each.estimate is :about(_)
+      and @is_frequency_of(each.key.any_key(), confidence, each.estimate)
+  }
+
+  claim every candidate in candidates {
+    key = candidate.any_key()
+    if @is_hot(key, confidence) { result.any(each => each.key.any_key() == key) }
+  }
+
+  claim result.all_distinct(each => each.key.any_key())
+
   // This reads every counter, so it's only worked out once.
   margin = @frequency_margin(confidence)
   var hot = List<HotKey<K>>(), found = Set<AnyKey>()
-  for candidate in candidates {
+  for done, candidate in candidates {
+    invariant every key in found { hot.any(each => each.key.any_key() == key) }
+    invariant every each in hot { found.has(each.key.any_key()) }
+    invariant hot.all_distinct(each => each.key.any_key())
+    invariant every seen in candidates[..done] {
+      if @is_hot(seen.any_key(), confidence) { found.has(seen.any_key()) }
+    }
+
     key = candidate.any_key()
     if @tracked.has(key) or found.has(key) { continue }
     estimate = estimates.label(@median_counter(key), margin)
@@ -394,9 +483,37 @@ fn Sketch.check_tracks_same_keys(self, other: Sketch) fails TrackingMismatch {
 
 // A key that only we track is in their counters, so it can only meet them in ours.
 fn Sketch.rest_beside(self, other: Sketch) -> Rest {
+  claim identical(result.rows, @rows)
+  claim if @tracked.is_empty() { result.released.is_empty() }
+  claim every row in @rows {
+    every bucket in 0..row.counters.size {
+      rest.effect_of(result.released, row, bucket) == @tracked.entry_list().sum(entry => {
+        if other.tracked.has(entry.key) {
+          0
+        } else {
+          @effect_on(row, bucket, entry.key, entry.value)
+        }
+      })
+    }
+  }
+
   released = counts.unshared(@tracked, other.tracked)
     .map((key, count) => Released { key: key.fingerprint(@key_hash), count })
   Rest { rows: @rows, released }
+}
+
+// So the estimates of sketches that track nothing are the brief's.
+proof fn reads_rows_alone(ours: Sketch, theirs: Sketch) {
+  require ours.shape == theirs.shape
+
+  spec our_rest = Rest { rows: ours.rows, released: [] }
+  spec their_rest = Rest { rows: theirs.rows, released: [] }
+
+  claim identical(our_rest.median_of_products(their_rest), ours.median_of_products(theirs))
+  claim identical(
+    our_rest.median_of_squared_differences(their_rest),
+    ours.median_of_squared_differences(theirs),
+  )
 }
 
 fn Sketch.untracked_self_join(self) -> F64 {
@@ -448,7 +565,7 @@ pub Sketch is StandIn {
 spec fn Sketch.is_updated_from(
   self,
   before: Sketch,
-  key: Fingerprint,
+  key: AnyKey,
   change: Int,
   is_accepted: Bool,
 ) -> Bool {
@@ -456,30 +573,97 @@ spec fn Sketch.is_updated_from(
     and if is_accepted { @is_moved_from(before, key, change) } else { self == before }
 }
 
-spec fn Sketch.has_room(self, key: Fingerprint, change: Int) -> Bool {
-  counters.fits(@total + change) and every row in @rows { counters.has_room(row, key, change) }
+spec fn Sketch.has_room(self, key: AnyKey, change: Int) -> Bool {
+  counters.fits(@total + change) and match @tracked.get(key) {
+    some(count) => counters.fits(count + change)
+    none => @rows_have_room(keys.fingerprint_of(@key_hash, key), change)
+  }
 }
 
-spec fn Sketch.is_moved_from(self, before: Sketch, key: Fingerprint, change: Int) -> Bool {
+// A tracked key moves its own count and no counter, and any other key moves no count.
+spec fn Sketch.is_moved_from(self, before: Sketch, key: AnyKey, change: Int) -> Bool {
+  (fingerprint, count) = (keys.fingerprint_of(before.key_hash, key), before.tracked.get(key))
+  @total == before.total + change
+    and @has_rows_moved_from(before, fingerprint, if count is none { change } else { 0 })
+    and counts.only_differ_at(before.tracked, @tracked, key)
+    and match count {
+      some(was) => @tracked.get(key) is some(now) and now == was + change
+      none => not @tracked.has(key)
+    }
+}
+
+// Tracking gives a key a new count, and releasing gives it none. The counters take the difference.
+spec fn Sketch.is_recounted_from(
+  self,
+  before: Sketch,
+  key: AnyKey,
+  count: Int?,
+  is_accepted: Bool,
+) -> Bool {
+  fingerprint = keys.fingerprint_of(before.key_hash, key)
+  difference = (before.tracked.get(key) else 0) - (count else 0)
+  is_accepted == before.rows_have_room(fingerprint, difference)
+    and if is_accepted {
+      @total == before.total
+        and @has_rows_moved_from(before, fingerprint, difference)
+        and counts.only_differ_at(before.tracked, @tracked, key)
+        and @tracked.get(key) == count
+    } else {
+      self == before
+    }
+}
+
+spec fn Sketch.rows_have_room(self, key: Fingerprint, change: Int) -> Bool {
+  every row in @rows { counters.has_room(row, key, change) }
+}
+
+spec fn Sketch.has_rows_moved_from(self, before: Sketch, key: Fingerprint, change: Int) -> Bool {
   @shape == before.shape
     and @key_hash == before.key_hash
-    and @total == before.total + change
     and every at, row in @rows { counters.is_moved(before.rows[at], row, key, change) }
 }
 
 spec fn Sketch.has_room_for_all(self, other: Sketch) -> Bool {
-  counters.fits(@total + other.total) and every at, row in @rows {
-    every bucket, counter in row.counters {
-      counters.fits(counter + other.rows[at].counters[bucket])
+  counters.fits(@total + other.total)
+    and counts.can_add(@tracked, other.tracked)
+    and every at, row in @rows {
+      every bucket, counter in row.counters {
+        counters.fits(counter + other.rows[at].counters[bucket])
+      }
     }
-  }
 }
 
 spec fn Sketch.is_sum_of(self, before: Sketch, other: Sketch) -> Bool {
   @shape == before.shape
     and @key_hash == before.key_hash
     and @total == before.total + other.total
+    and counts.is_sum(before.tracked, other.tracked, @tracked)
     and every at, row in @rows { counters.is_sum(before.rows[at], other.rows[at], row) }
+}
+
+spec fn Sketch.effect_on(self, row: Row, bucket: Int, key: AnyKey, copies: Int) -> Int {
+  counters.effect(row, bucket, keys.fingerprint_of(@key_hash, key), copies)
+}
+
+spec fn Sketch.is_frequency_of(
+  self,
+  key: AnyKey,
+  confidence: Confidence,
+  estimate: Estimate,
+) -> Bool {
+  estimate.is_labeled_correctly() and match @tracked.get(key) {
+    some(count) => estimate.reports(F64(count), 0.0)
+    none => {
+      fingerprint = keys.fingerprint_of(@key_hash, key)
+      median = margins.median_of(@rows.map(row => row.signed_counter(fingerprint)))
+      error = @error_at((1.0 - confidence) / 3.0)
+      estimate.reports(median, margins.margin(@median_of_products(self).sqrt(), error))
+    }
+  }
+}
+
+spec fn Sketch.is_hot(self, key: AnyKey, confidence: Confidence) -> Bool {
+  not @tracked.has(key) and @frequency_of(key, confidence) is :about(_)
 }
 
 // This is the brief's estimate: multiply matching counters, and take the median across the rows.

@@ -21,6 +21,8 @@ AnyKey is Shown {
 }
 
 internal fn AnyKey.fingerprint(self, hash: KeyHash) -> Fingerprint {
+  claim result == fingerprint_of(hash, self)
+
   match self {
     :bytes(key) => hash.of_bytes(key)
     :number(key) => hash.of_int(key)
@@ -63,4 +65,12 @@ trait Byte { byte(self) -> u8 }
 
 u8 is Byte {
   fn byte(self) -> u8 { self }
+}
+
+// The claims don't call `AnyKey.fingerprint`, so that a slip there can't change them too.
+pub spec fn fingerprint_of(hash: KeyHash, key: AnyKey) -> Fingerprint {
+  match key {
+    :bytes(text) => hash.of_bytes(text)
+    :number(number) => hash.of_int(number)
+  }
 }

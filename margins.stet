@@ -29,7 +29,7 @@ pub fn root_margin(square: F64, error: F64) -> F64 {
 // The same for the root of `whole`, of which only `square` is estimated and the rest is exact. The
 // upper side is still the longer one.
 pub fn partial_root_margin(whole: F64, square: F64, error: F64) -> F64 {
-  if whole == square or not error < 1.0 { return root_margin(square, error) }
+  if not (whole > square and error < 1.0) { return root_margin(square, error) }
 
   // Subtracting the two roots would lose a margin that's small beside the exact part.
   extra = margin(square, error)
