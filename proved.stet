@@ -25,7 +25,6 @@ pub fn insert_all_then_delete_in_reverse(edit sketch: Sketch, entries: [Entry]) 
   claim terminates
 
   if entries.is_empty() { return }
-  spec start = sketch
   insert(edit sketch, entries[0]) catch _ { return }
   spec inserted = sketch
 
@@ -33,7 +32,6 @@ pub fn insert_all_then_delete_in_reverse(edit sketch: Sketch, entries: [Entry]) 
   insert_all_then_delete_in_reverse(edit sketch, entries[1..])
   proof equal_by_counts(inserted.tracked, sketch.tracked)
   delete(edit sketch, entries[0])
-  proof equal_by_counts(start.tracked, sketch.tracked)
 }
 
 // However many keys are inserted, deleting them in any order restores the whole sketch.
@@ -208,6 +206,7 @@ fn take_steps(edit sketch: Sketch, steps: [Step]) {
 
   spec start = sketch
   for done, step in steps {
+    // The prover can find this one, but it's what the loop is about.
     invariant differs_by(start, sketch, steps[..done])
     invariant has_used_at_most(start, sketch, copies_in(steps[..done]))
 
@@ -334,14 +333,7 @@ proof fn one_count_changes(
       count_in(after, key) - count_in(before, key),
     )
 
-  prove every other: AnyKey {
-    without(before, key).get(other) == without(after, key).get(other)
-  }
-
-  equal_by_counts(without(before, key), without(after, key))
   permutation_of_equal_maps(without(before, key), without(after, key))
-  prove held_back(without(before, key), hash, row, bucket)
-    == held_back(without(after, key), hash, row, bucket)
   prove held_back(without(before, key), hash, row, bucket)
     == held_back(before, hash, row, bucket)
       - counters.effect(row, bucket, keys.fingerprint_of(hash, key), count_in(before, key))

@@ -65,7 +65,6 @@ fn Rest.wide_row(self, at: Size) -> List<WideCounter> {
   row = @rows[at]
   var wide: List<WideCounter> = row.counters.map(counter => WideCounter(counter))
   for done, each in @released {
-    invariant wide.size == row.counters.size
     invariant every bucket, counter in wide {
       counter == row.counters[bucket] + effect_of(@released[..done], row, bucket)
         and counter.abs() <= (done + 1) * (1 << 63)
