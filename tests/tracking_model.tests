@@ -155,6 +155,21 @@ test "releasing every key leaves the sketch that never tracked" (seed: u64, any_
   expect take_steps(shape, steps + releases).0 == take_steps(shape, plain_steps).0
 }
 
+test "so does releasing every key after a merge" (
+  seed: u64,
+  first: List<Step>,
+  second: List<Step>,
+) {
+  shape = Shape { seed, rows: 3, buckets: 2 }
+  (ours, theirs) = (shrunk(first), shrunk(second))
+  tracks = Name.all.map(name => Step.track(name, ours.size - Int(name)))
+  var merged = take_steps(shape, ours + tracks).0
+  merged.merge(take_steps(shape, theirs + tracks).0)
+  for name in Name.all { take_step(edit merged, :release(name)) }
+  plain_steps = (ours + theirs).filter(step => step is :insert(_, _) | :delete(_, _))
+  expect merged == take_steps(shape, plain_steps).0
+}
+
 // A sketch that tracks nothing, and holds all but the counts of the keys that both models track.
 fn Model.rest_beside(self, other: Model, shape: Shape) -> Sketch {
   var sketch = Sketch(shape)
