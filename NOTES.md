@@ -1,7 +1,16 @@
 # Notes
 
 ## Open questions about the spec
-None.
+- **Does rule 5 cover every way of tracking what `hot_keys` returns?** The bound assumes that the
+  tracked keys weren't chosen by the sketch, and two ways of choosing them did break it. Here both
+  count as tracking keys for their estimates, and README.md warns of them, since the ticket fixes
+  what `hot_keys` returns and how wide its margin can be.
+  - Tracking a returned key whose exact count turns out to be within the margin. With 9 rows of 15
+    million buckets and 3.9 million equal keys, the self-join then missed under both seeds that were
+    tried. Skipping such keys, as README.md's example does, mends it. It wasn't seen with the default
+    shape.
+  - Finding keys with one row. With 65,536 buckets and 85 equal keys, a 99% margin missed for 42 of
+    2,000 seeds, even with exact counts. The alternative is for `hot_keys` to refuse such a sketch.
 
 ## Rules that must always hold
 1. Deleting what I inserted puts every counter, and every tracked key's count, back exactly as it

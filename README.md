@@ -2,7 +2,8 @@
 Estimates how many rows a join would have, without running it. Each table feeds its keys into a
 sketch of a fixed size, 288 KiB by default, and can delete them again. Two sketches then give the size
 of their join and the distance between their frequencies, and one gives its table's skew. Every
-estimate comes with an error margin. The method is known as Fast-AGMS.
+estimate comes with an error margin, and [hot keys](#hot-keys) can be found and counted exactly to
+narrow it. The method is known as Fast-AGMS.
 
 Add it to your program with `stet add PATH_TO_THIS_FOLDER local/joinsize`.
 
@@ -34,30 +35,96 @@ demo/main.stet is a longer example, which `stet run demo/main.stet` builds and r
 | `Shape.for_margin(seed, 0.02)` | Chooses the buckets for a margin of 2% (see below), or any other above 0 and up to 1. It returns none if there would be over 2^32 | |
 | `insert(key, count)`, `delete(key, count)` | Adds or removes copies of a key that's text or bytes. The count is 1 by default, and can't be negative | `Overflow` |
 | `insert_int`, `delete_int` | The same for an Int. The keys 42 and "42" are different | `Overflow` |
-| `merge(other)` | Adds another sketch's stream, so that a table can be sketched in parts | `Mismatch`, `Overflow` |
+| `track(key, frequency)`, `track_int` | Counts a key exactly from now on, and takes its frequency so far out of the counters. That's 0 by default, and may be negative. Tracking it again replaces its count | `Overflow` |
+| `release(key)`, `release_int` | Puts a tracked key's count back into the counters. It does nothing to any other key | `Overflow` |
+| `tracked_keys()` | Lists each tracked `key`, as `:number(n)` or `:bytes(list)`, with its `count`. Numbers come first, and each kind is in ascending order | |
+| `frequency(key)`, `frequency_int` | Estimates one key's frequency. A tracked key's is its count, with a margin of 0 | |
+| `hot_keys(candidates)` | Returns each untracked `key` whose frequency is distinguishable from zero, once, with its `estimate`. The largest comes first, ignoring sign, and ties keep their order. The list can be of text, bytes or Ints | |
+| `merge(other)` | Adds another sketch's stream, so that a table can be sketched in parts. Both have to track the same keys | `Mismatch`, `TrackingMismatch { key }`, `Overflow` |
 | `join_size(other)` | Estimates the number of pairs with equal keys | `Mismatch` |
 | `self_join_size()` | Estimates the sum of the squared frequencies | |
 | `skew()` | Estimates how often a random item's key occurs, which is 1 if no key repeats. It's none unless the total is positive, and has no such meaning if any key's frequency is negative | |
 | `distance(other)` | Estimates the Euclidean distance between the frequencies | `Mismatch` |
 | `shape`, `total`, `counters(row)` | The seed and size, the exact number of insertions less deletions, and one row's counters | |
-| `bytes.encode(sketch)`, `bytes.try_decode<Sketch>(saved)` | Saves and loads a sketch, after `import bytes`. There's no checksum, so damaged bytes usually still load | |
+| `bytes.encode(sketch)`, `bytes.try_decode<Sketch>(saved)` | Saves and loads a sketch and its tracked keys, after `import bytes`. There's no checksum, so damaged bytes usually still load | |
 
 An estimate is `:about(interval)`, or `:indistinguishable_from_zero(interval)` if it's no further
 from zero than its margin. An interval has a `value` and a `margin`, which are floats, and the methods
 `low()`, `high()` and `has(x)`. `estimate.interval()` returns it whatever the label.
 
 With the default shape, an insertion took 60 to 110 ns and a join's estimate about 0.1 ms, on one core
-of a Xeon server.
+of a Xeon server. With 10,000 keys tracked, an insertion took 1.2 to 1.8 times as long. Searching a
+million candidates took 0.4 s.
+
+## Hot keys
+One hot key can make an estimate useless. If a guest customer has a tenth of 2.2 million orders, their
+join with 200,000 customers is "indistinguishable from zero (3112240 ± 6355921)". With that one key
+tracked on both sides, it's 2193632 ± 126942.
+
+So find the hot keys in a sample, count them in the real tables, and track them. That narrows the
+margins, so the next round can find smaller ones.
+
+```stet
+import local/joinsize { Shape, Sketch }
+
+// These stand for exact counts, such as `select count(*) from orders where customer = …`.
+fn orders_of(id: Int) -> Int { if id == 0 { 222_222 } else if id == 1 { 9000 } else { 10 } }
+fn customers_with(_id: Int) -> Int { 1 }
+
+fn main() {
+  shape = Shape { seed: 2027 }
+  var orders = Sketch(shape), customers = Sketch(shape)
+  for id in 0..200_000 {
+    orders.insert_int(id, orders_of(id))
+    customers.insert_int(id)
+  }
+
+  sample = [0, 41, 1, 0, 977]  // The customers of a few random orders.
+  loop {
+    var has_tracked = false
+    for hot in orders.hot_keys(sample) {
+      count = orders_of(hot.key)
+
+      // A key can look hot just by sharing its counters, so the exact count decides.
+      if F64(count).abs() <= hot.estimate.interval().margin { continue }
+      orders.track_int(hot.key, count)
+      customers.track_int(hot.key, customers_with(hot.key))
+      has_tracked = true
+    }
+
+    if not has_tracked { break }
+
+    // This prints "2202022 ± 287115", and in the next round "2202482 ± 126933".
+    Console.print("{orders.join_size(customers)}")
+  }
+}
+```
+
+- **Track a key on both sides.** In a join or a distance, keys that both sides track contribute
+  exactly, and only the rest give a margin. A key that only one side tracks is treated as if released.
+  A self-join and a skew use all of a sketch's tracked keys.
+- **A wrong starting count gives wrong answers,** and no margin shows it. The count is taken on trust,
+  so use the exact frequency of what the sketch holds so far, and never the estimate. To mend one,
+  track the key again with the right count, or release it, which undoes any count.
+- **Tracking keys merely because their estimates rank highest can break the margins.** An estimate can
+  be high only because keys collided, and tracking those takes out the errors on one side alone. That
+  can happen even among the keys that `hot_keys` returns, since the confidence is for each candidate
+  and not for the whole list. So skip a key whose exact count is within the margin, as above.
+- **Don't find hot keys with a sketch of one row.** Two keys that cancel in it are never found, and
+  once the others are tracked, the margin is too small to cover those two.
 
 ## Margins
 The true answer is within the margin for at least 99% of seeds. For another level, pass an estimate
 `confidence: 0.9`, or any number between 0 and 1. The bound holds however skewed the keys are, so
-the real error is usually far smaller. margins.stet has the reasoning.
+the real error is usually far smaller. margins.stet has the reasoning. A margin doesn't cover rounding
+the answer to a float, so even with a margin of 0, only about 16 digits are exact.
 
 - **A join's margin is a share of sqrt(A × B),** where A and B are the two self-join sizes, and not
   of the join's own size. It's 6.4% with the default shape, and four times the buckets about halve
   it. So a small join of large or skewed tables is indistinguishable from zero, and `high()` is then
-  the number to plan with.
+  the number to plan with. Keys that both sides track are left out of A and B.
+- **An untracked key's frequency has the margin of a join with one copy of it,** which is the same
+  share of sqrt(A), leaving out all the tracked keys.
 - **A fine margin takes a lot of memory.** Each bucket of each row takes 8 bytes. With the default
   rows and confidence, a margin of 1% takes 11 MB, 0.1% takes 1 GB and 0.01% takes 108 GB.
 - **A sketch that's too small for the confidence has an infinite margin.** With the default rows and
@@ -69,41 +136,63 @@ the real error is usually far smaller. margins.stet has the reasoning.
   with the same low 32 bits count as one key. Use a random seed, or plain ones such as 1, 2 and 3.
 
 ## What's proved
-- Deleting the keys that were inserted, in any order, restores every counter and the total, provided
-  that no call is refused. Deletions that undo their insertions in reverse order are never refused.
+- Deleting the keys that were inserted, in any order, restores every counter, every tracked
+  count and the total, provided that no call is refused. Deletions that undo their insertions in reverse order are never refused.
 - The same insertions and deletions give the same sketch in any order, again if none is refused.
   Starting from an empty sketch, none is refused while all their counts add up to less than 2^63.
-- An insertion or a deletion moves one counter in each row by its count, and a merge adds the
-  matching counters. A change is refused as an overflow exactly when a counter or the total wouldn't
-  fit in 64 bits, and a refused change leaves the sketch as it was.
+- An insertion or a deletion moves one counter in each row by its count, or for a tracked key just
+  that key's count. Tracking or releasing a key moves its counters by the change in its count, and
+  leaves the total alone. A merge adds the matching counters and counts. A change is refused as an
+  overflow exactly when a counter, a count or the total wouldn't fit in 64 bits, and a refused change
+  leaves the sketch as it was.
+- After any insertions, deletions, tracking and releasing, with any counts, releasing every key that's
+  listed leaves the sketch that only had the insertions and deletions, provided that no call is
+  refused. With merges among them, that's only tested.
+- Until a key is released or tracked again, its count is its starting count plus its insertions, less
+  its deletions. Nothing that's done to another key moves it.
 - A key's counter and sign are the ones that the formulas in hashing.stet's claims give, for
   every seed, row and length of key. Those use std's SipHash-1-3 and SplitMix64. The proof doesn't
   say that they're good hashes, or that nobody has edited the formulas.
 - `join_size`, `distance` and `merge` fail with `Mismatch` exactly when the seeds or sizes differ.
   Two rows are only ever multiplied, subtracted or added if they have the same hash and size.
+  Otherwise a merge fails with `TrackingMismatch` exactly when only one side tracks some key, and
+  names such a key.
 - A join or a self-join is estimated by the median of all the rows' sums, a distance by the root of
   such a median, and a skew by the self-join over the total. If most of the sums are in some range,
-  so are the middle one or two, however wild the rest are. Adding up a row is only tested.
+  so are the middle one or two, however wild the rest are. The counters for those sums are worked out
+  as if the keys that only one side tracks were released, and no others. Adding up a row, and adding
+  the exact part to the median, are only tested.
+- A tracked key's frequency is its count, with a margin of 0, and any other's is a median across all
+  the rows. Reading its counter and sign in a row is only tested.
+- `hot_keys` returns every untracked candidate whose frequency is labeled `:about`, with that estimate.
+  It returns no key twice, and none that's tracked or labeled otherwise. Their order, and turning a
+  candidate into a key, are only tested.
 - Each margin is worked out from the sketch's own rows and buckets, the confidence that was asked
   for and those medians. The formulas that it's worked out by, in margins.stet, are only tested.
 - An estimate is labeled `:about` exactly when it's further from zero than its margin.
-- A sketch that's saved as bytes and loaded again is the same sketch.
+- A sketch's saved bytes decode to a record from which the same sketch is rebuilt. That
+  `bytes.try_decode<Sketch>` does those two steps is only tested. Equal sketches save the same bytes,
+  in whatever order their keys were tracked.
 - No call panics, given arguments in their stated ranges and enough memory.
 
 ## What's only tested
 - How often the margins hold. Estimates are compared with exact counts of uniform, skewed and signed
-  streams over many seeds, and of two million keys with one seed. No proof covers a probability.
+  streams over many seeds, and of two million keys with one seed. No proof covers a probability. That
+  includes rounds of tracking like those above, which choose keys with the sketch's help, so that the
+  reasoning in margins.stet doesn't strictly cover them.
 - The rows' sums and the margins' formulas. tests/model.tests compares every estimate with a plain
   model, on up to 130 rows that disagree with each other, and works each margin back to its risk.
+- The exact part of an estimate, against big integers, and the estimates of sketches that track keys,
+  against the model in tests/tracking_model.tests.
 - That no deletion is refused, in any order and up to the largest total, while no key's frequency is
-  negative.
+  negative and none is tracked.
 - That the hashes spread keys evenly, that the rows are independent, and that every part of a key
   and of a seed counts.
 - That saved sketches still load and agree with new ones. The tests hold one sketch's bytes, and
   counters that a separate implementation of the hashes worked out.
-- That saved counters which don't fit their shape are refused.
+- That saved counters which don't fit their shape, or a key that's saved twice, are refused.
 - The number of buckets that `Shape.for_margin` chooses, an interval's `low()` and `high()`, the
-  defaults and ranges of arguments, and the printed forms.
+  defaults and ranges of arguments, the order of `tracked_keys()`, and the printed forms.
 
 A negative count, or a size, row, confidence or wanted margin that's out of range, is a mistake in
 the calling program, and panics. Use `Count.of`, `Dimension.of`, `Confidence.of` or `Fraction.of` on
