@@ -136,8 +136,9 @@ the answer to a float, so even with a margin of 0, only about 16 digits are exac
   with the same low 32 bits count as one key. Use a random seed, or plain ones such as 1, 2 and 3.
 
 ## What's proved
-- Deleting the keys that were inserted, in any order, restores every counter, every tracked
-  count and the total, provided that no call is refused. Deletions that undo their insertions in reverse order are never refused.
+- Deleting the keys that were inserted, in any order, restores every counter, every tracked count and
+  the total, provided that no call is refused. Deletions that undo their insertions in reverse order
+  are never refused.
 - The same insertions and deletions give the same sketch in any order, again if none is refused.
   Starting from an empty sketch, none is refused while all their counts add up to less than 2^63.
 - An insertion or a deletion moves one counter in each row by its count, or for a tracked key just

@@ -150,17 +150,17 @@ pub fn Sketch.delete(edit self, key: [u8], count: Count = 1) fails Overflow {
 pub fn Sketch.insert_int(edit self, key: Int, count: Count = 1) fails Overflow {
   claim @is_updated_from(old self, :number(key), count, succeeds)
 
-  @update(:number(key), count)
+  @update_int(key, count)
 }
 
 // Deletes a key that's a number, as `delete` does one that's text.
 pub fn Sketch.delete_int(edit self, key: Int, count: Count = 1) fails Overflow {
   claim @is_updated_from(old self, :number(key), -count, succeeds)
 
-  @update(:number(key), -count)
+  @update_int(key, -count)
 }
 
-// An AnyKey takes a copy of the bytes, which a sketch that tracks nothing can do without.
+// In these two, a sketch that tracks nothing doesn't pay to make an AnyKey and look it up.
 fn Sketch.update_bytes(edit self, key: [u8], change: Change) fails Overflow {
   claim @is_updated_from(old self, :bytes(key), change, succeeds)
 
@@ -168,6 +168,16 @@ fn Sketch.update_bytes(edit self, key: [u8], change: Change) fails Overflow {
     @update_counters(@key_hash.of_bytes(key), change)
   } else {
     @update(:bytes(key), change)
+  }
+}
+
+fn Sketch.update_int(edit self, key: Int, change: Change) fails Overflow {
+  claim @is_updated_from(old self, :number(key), change, succeeds)
+
+  if @tracked.is_empty() {
+    @update_counters(@key_hash.of_int(key), change)
+  } else {
+    @update(:number(key), change)
   }
 }
 
