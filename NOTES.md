@@ -1,16 +1,13 @@
 # Notes
 
 ## Open questions about the spec
-- **Does rule 5 cover every way of tracking what `hot_keys` returns?** The bound assumes that the
-  tracked keys weren't chosen by the sketch, and two ways of choosing them did break it. Here both
-  count as tracking keys for their estimates, and README.md warns of them, since the ticket fixes
-  what `hot_keys` returns and how wide its margin can be.
-  - Tracking a returned key whose exact count turns out to be within the margin. With 9 rows of 15
-    million buckets and 3.9 million equal keys, the self-join then missed under both seeds that were
-    tried. Skipping such keys, as README.md's example does, mends it. It wasn't seen with the default
-    shape.
-  - Finding keys with one row. With 65,536 buckets and 85 equal keys, a 99% margin missed for 42 of
-    2,000 seeds, even with exact counts. The alternative is for `hot_keys` to refuse such a sketch.
+- **Is it enough that a sketch only shrinks to a number of buckets that divides its own?** Any other
+  number splits some bucket between two new ones, and a counter doesn't say which of its keys go
+  where. A guess would break rules 1 and 6, so that's refused as a request that can't be met. The
+  catch is that `Shape.for_margin` seldom gives a multiple of the default 4,096. For 2% it gives
+  38,991, and a sketch that was built so has to be built again to join one of the default size.
+  README.md shows how to round the buckets up first. `for_margin` itself is as it was, since saved
+  sketches rely on its answers.
 
 ## Rules that must always hold
 1. Deleting what I inserted puts every counter, and every tracked key's count, back exactly as it
@@ -18,18 +15,22 @@
 2. A change that would overflow a counter, a count or the total is refused and leaves my sketch as it
    was. No change that fits is refused as an overflow.
 3. Sketches with different seeds or sizes are never compared or combined. Sketches that track
-   different keys are never combined.
+   different keys are never combined. Nothing is shrunk unless I ask for it.
 4. An estimate that's no larger than its margin, ignoring its sign, is labeled as indistinguishable
    from zero, and no other is. That's judged on the whole answer, including its exact part.
 5. The true answer is within every margin at least as often as the confidence says, unless I gave a
-   wrong starting count, or tracked keys merely because their estimates ranked highest. A margin
-   needn't cover the answer's final rounding to a float.
+   wrong starting count, or tracked keys merely because their estimates ranked highest. That includes
+   tracking a key from `hot_keys` whose exact count is within the margin, and tracking the keys that
+   were found with a sketch of one row. A margin needn't cover the answer's final rounding to a float.
 6. The same seed, size and keys give the same counters, in any order, on any machine and in every
-   release. The order in which keys were tracked affects neither equality nor the saved bytes.
+   release, whether the sketch was built at that size or shrunk to it. The order in which keys were
+   tracked affects neither equality nor the saved bytes.
 7. Releasing every tracked key leaves exactly the sketch that I'd have had without tracking, whatever
    counts I gave, provided that no call was refused.
 8. A key that I tracked with its true frequency always has its true frequency as its count. No other
    key ever moves it, even one with the same hash.
+9. Shrinking never changes the sketch that I started from, whether or not it's refused.
+10. A shrunk sketch has the same seed and total, and the same tracked keys with the same counts.
 
 ## Other rules that a user would notice
 - A key that was never inserted can be deleted, and its frequency is then negative.
@@ -47,6 +48,10 @@
   exactly, rounding can make it choose one more, or give 0.20000000000000004 for 0.2.
 - A merge reports a different seed or size first, then a key that only one side tracks, and then an
   overflow. If several keys are only tracked by one side, it names the one that would be listed first.
+- Shrinking adds neighboring counters, so it's refused if one of the new counters wouldn't fit. The
+  rows that are dropped don't count. Like any refusal to shrink, that gives both sizes. A size that's
+  larger is reported first, then buckets that don't divide, and then an overflow.
+- A sketch of one row can be searched for hot keys, though rule 5 doesn't cover tracking them.
 - A sketch that's too small for the confidence gives an infinite margin even if every key is tracked,
   since it can't tell that there are no others. Only a tracked key's frequency is still exact.
 - Sketches that were saved before keys could be tracked still load, and track nothing. A release from
