@@ -1,7 +1,7 @@
 // The rows of counters, and the arithmetic on them.
 
 import math
-import ./hashing { Fingerprint, RowHash, Slot }
+import ./hashing { Buckets, Fingerprint, RowHash, Slot }
 
 // How much a key's frequency rises or falls. The lowest Int is left out, as it can't be negated.
 pub type Change = Int where it > Int.min_value()
@@ -86,6 +86,22 @@ pub fn Row.add(edit self, other: Row) {
   claim is_sum(old self, other, self)
 
   for at in 0..@counters.size { @counters[at] += other.counters[at] }
+}
+
+// Returns the row that the same keys would have made with fewer buckets, or none if a counter
+// wouldn't fit. The buckets split the hash's range in order, so each new one is a run of old ones.
+pub fn Row.folded(self, buckets: Buckets) -> Row? {
+  proved require @counters.size % buckets == 0
+
+  width = @counters.size / buckets
+  var counters = List<Int>()
+  for bucket in 0..buckets {
+    // A run can pass an Int's range partway, and still end inside it.
+    run = @counters[bucket * width..(bucket + 1) * width]
+    counters.push(try Int.of(run.sum(counter => i128(counter))))
+  }
+
+  Row { hash: @hash, counters }
 }
 
 // This row's estimate of a key's frequency. The lowest counter's negation doesn't fit in an Int.

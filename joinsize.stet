@@ -110,6 +110,21 @@ TrackingMismatch is Shown {
   }
 }
 
+// A sketch that has the shape `ours` can't be shrunk to the shape `wanted`.
+pub data CannotShrink { ours: Shape, wanted: Shape, reason: ShrinkObstacle }
+
+pub table ShrinkObstacle | description: Str {
+  larger                 | "it can't gain rows or buckets"
+  not_a_divisor          | "the new number of buckets has to divide the old"
+  overflow               | "a counter would overflow"
+}
+
+CannotShrink is Shown {
+  fn text(self) -> Text {
+    "a sketch of {@ours.rows} x {@ours.buckets} counters can't be shrunk to {@wanted.rows} x {@wanted.buckets}: {@reason.description}"
+  }
+}
+
 // Returns the sketch of an empty stream.
 pub fn Sketch.new(shape: Shape) -> Sketch {
   claim result.shape == shape and result.total == 0 and result.tracked.is_empty()
@@ -289,6 +304,25 @@ pub fn Sketch.merge(edit self, other: Sketch) fails Mismatch | TrackingMismatch 
   for at in 0..@rows.size { @rows[at].add(other.rows[at]) }
   @tracked = tracked
   @total = total
+}
+
+// Returns the sketch that the same calls would have made at a smaller size, with the same seed. The
+// new number of buckets has to divide the old, since a counter can't be split between two.
+pub fn Sketch.shrunk_to(self, rows: Dimension, buckets: Dimension) -> Sketch fails CannotShrink {
+  (ours, wanted) = (@shape, Shape { seed: @shape.seed, rows, buckets })
+  if rows > ours.rows or buckets > ours.buckets {
+    fail CannotShrink { ours, wanted, reason: :larger }
+  }
+
+  if ours.buckets % buckets != 0 { fail CannotShrink { ours, wanted, reason: :not_a_divisor } }
+
+  // A row's hash depends on its position, so it's the first rows that are kept.
+  var kept = List<Row>()
+  for row in @rows[..rows] {
+    kept.push(row.folded(buckets) else fail CannotShrink { ours, wanted, reason: :overflow })
+  }
+
+  Sketch { shape: wanted, total: @total, key_hash: @key_hash, rows: kept, tracked: @tracked }
 }
 
 // Estimates how many pairs the two streams would form on equal keys, which is the sum over the keys
