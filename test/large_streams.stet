@@ -37,6 +37,18 @@ fn check_many_tracked(left: Sketch, right: Sketch, pairs: F64) {
   if ours != left { panic("releasing every key didn't give the plain sketch") }
 }
 
+// Shrinks a sketch of over a million counters to the size of `left`, which has the same keys.
+fn check_shrinking(left: Sketch) {
+  var large = Sketch(Shape { ..left.shape, rows: 11, buckets: 24 * left.shape.buckets })
+  for key in 0..key_count { large.insert_int(key, 1000) }
+  timed("shrunk_to, from a million counters", 1, () => {
+    small = large.shrunk_to(left.shape.rows, left.shape.buckets)
+    if small != left {
+      panic("shrinking didn't give the sketch that was built small")
+    }
+  })
+}
+
 fn main() {
   shape = Shape { seed: 1 }
   var left = Sketch(shape), right = Sketch(shape), names = Sketch(shape)
@@ -75,6 +87,7 @@ fn main() {
   })
 
   check_many_tracked(left, right, pairs)
+  check_shrinking(left)
 
   var loaded = bytes.try_decode<Sketch>(bytes.encode(names)) else panic("it didn't load")
   for key in reverse keys { loaded.delete(key) }

@@ -189,6 +189,27 @@ test "the margins still hold after rounds of finding, counting and tracking" {
   expect misses.all(count => count <= 1)
 }
 
+test "the margins hold for a shrunk sketch whose hot keys were found while it was large" {
+  (left, right) = (frequencies(each(Stream.zipf, :two_heavy_keys)), frequencies(:zipf))
+  var misses = [0; 3]
+  for seed in 0..100 {
+    var large = sketch_of(left, Shape { seed: u64(seed), rows: 5, buckets: 1024 })
+    track_hot_keys(edit large, left, 0.99)
+    ours = large.shrunk_to(3, 256)
+    var theirs = sketch_of(right, ours.shape)
+    for each in ours.tracked_keys() {
+      if each.key is :number(key) { theirs.track_int(key, right[key]) }
+    }
+
+    expect ours.tracked_keys().size >= 2 and ours.join_size(theirs).interval().margin.is_finite()
+    misses[0] += is_miss(ours.join_size(theirs), exact_join(left, right))
+    misses[1] += is_miss(ours.self_join_size(), exact_join(left, left))
+    misses[2] += is_miss(ours.frequency_int(299), F64(left[299]))
+  }
+
+  expect misses.all(count => count <= 1)
+}
+
 // No key here is hot, so those that seem so have only collided. Tracking them takes out the errors
 // that raise the estimate, and leaves those that lower it. README.md warns of this.
 test "tracking keys merely for their estimates breaks a margin, and checking their counts doesn't" {

@@ -2,7 +2,7 @@
 // where one copy of a key goes in a sketch that tracks nothing.
 
 import bytes
-import joinsize { AnyKey, Overflow, Shape, Sketch, TrackingMismatch }
+import joinsize { AnyKey, CannotShrink, Overflow, Shape, Sketch, TrackingMismatch }
 
 // With so few keys and buckets, steps often meet. They're in the order that they'd be listed.
 type Name = seven | eight | seven_as_text
@@ -138,8 +138,34 @@ test "a merge agrees with the model" (
   expect merged == first
 }
 
+// The model never adds up buckets. It puts each key where a new sketch of the smaller size would.
+test "a shrunk sketch agrees with the model, and is refused only if it wouldn't fit" (
+  seed: u64,
+  steps: List<Step>,
+) {
+  shape = Shape { seed, rows: 3, buckets: 6 }
+  (sketch, model) = take_steps(shape, steps)
+  for rows in 1..=3 {
+    for buckets in [1, 2, 3, 6] {
+      smaller = Shape { seed, rows, buckets }
+      if model.fits(smaller) {
+        expect sketch.shrunk_to(rows, buckets).shape == smaller
+        expect_agreement(sketch.shrunk_to(rows, buckets), model)
+      } else {
+        expect sketch.shrunk_to(rows, buckets) fails CannotShrink {
+          ours,
+          wanted,
+          reason: :overflow,
+        }
+          and ours == shape
+          and wanted == smaller
+      }
+    }
+  }
+}
+
 // These are small enough that nothing is refused or rounded.
-fn shrunk(steps: [Step]) -> List<Step> {
+fn with_small_counts(steps: [Step]) -> List<Step> {
   steps.map(step => match step {
     :insert(name, count) => Step.insert(name, count % 1000)
     :delete(name, count) => :delete(name, count % 1000)
@@ -149,7 +175,7 @@ fn shrunk(steps: [Step]) -> List<Step> {
 }
 
 test "releasing every key leaves the sketch that never tracked" (seed: u64, any_steps: List<Step>) {
-  (shape, steps) = (Shape { seed, rows: 3, buckets: 2 }, shrunk(any_steps))
+  (shape, steps) = (Shape { seed, rows: 3, buckets: 2 }, with_small_counts(any_steps))
   releases = Name.all.map(name => Step.release(name))
   plain_steps = steps.filter(step => step is :insert(_, _) | :delete(_, _))
   expect take_steps(shape, steps + releases).0 == take_steps(shape, plain_steps).0
@@ -161,13 +187,25 @@ test "so does releasing every key after a merge" (
   second: List<Step>,
 ) {
   shape = Shape { seed, rows: 3, buckets: 2 }
-  (ours, theirs) = (shrunk(first), shrunk(second))
+  (ours, theirs) = (with_small_counts(first), with_small_counts(second))
   tracks = Name.all.map(name => Step.track(name, ours.size - Int(name)))
   var merged = take_steps(shape, ours + tracks).0
   merged.merge(take_steps(shape, theirs + tracks).0)
   for name in Name.all { take_step(edit merged, :release(name)) }
   plain_steps = (ours + theirs).filter(step => step is :insert(_, _) | :delete(_, _))
   expect merged == take_steps(shape, plain_steps).0
+}
+
+test "shrinking between any steps gives the sketch that was small from the start" (
+  seed: u64,
+  first: List<Step>,
+  second: List<Step>,
+) {
+  (before, after) = (with_small_counts(first), with_small_counts(second))
+  large = take_steps(Shape { seed, rows: 5, buckets: 60 }, before).0
+  var sketch = large.shrunk_to(4, 15)
+  for step in after { take_step(edit sketch, step) }
+  expect sketch.shrunk_to(2, 5) == take_steps(Shape { seed, rows: 2, buckets: 5 }, before + after).0
 }
 
 // A sketch that tracks nothing, and holds all but the counts of the keys that both models track.
@@ -193,8 +231,8 @@ test "each estimate is an exact part plus the estimate of the rest" (
   their_steps: List<Step>,
 ) {
   shape = Shape { seed, rows: 4, buckets: 10 }
-  (ours, our_model) = take_steps(shape, shrunk(our_steps))
-  (theirs, their_model) = take_steps(shape, shrunk(their_steps))
+  (ours, our_model) = take_steps(shape, with_small_counts(our_steps))
+  (theirs, their_model) = take_steps(shape, with_small_counts(their_steps))
   our_rest = our_model.rest_beside(their_model, shape)
   their_rest = their_model.rest_beside(our_model, shape)
 
