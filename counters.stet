@@ -93,12 +93,20 @@ pub fn Row.add(edit self, other: Row) {
 pub fn Row.folded(self, buckets: Buckets) -> Row? {
   proved require @counters.size % buckets == 0
 
+  claim (result is not none) == can_fold(self, buckets)
+  claim if result is some(row) { row.counters.size == buckets and is_folded(self, row) }
+
   width = @counters.size / buckets
   var counters = List<Int>()
   for bucket in 0..buckets {
+    invariant counters.size == bucket
+    invariant every done, counter in counters { counter == run_sum(self, buckets, done) }
+
     // A run can pass an Int's range partway, and still end inside it.
     run = @counters[bucket * width..(bucket + 1) * width]
-    counters.push(try Int.of(run.sum(counter => i128(counter))))
+    sum = run.sum(counter => i128(counter))
+    prove sum == run_sum(self, buckets, bucket)
+    counters.push(try Int.of(sum))
   }
 
   Row { hash: @hash, counters }
@@ -168,4 +176,26 @@ pub spec fn is_sum(before: Row, other: Row, after: Row) -> Bool {
   after.hash == before.hash
     and after.counters.size == before.counters.size
     and every at, counter in after.counters { counter == before.counters[at] + other.counters[at] }
+}
+
+// What one bucket gathers when the row is cut down to this many buckets.
+pub spec fn run_sum(row: Row, buckets: Int, bucket: Int) -> Int {
+  require 0 <= bucket < buckets and row.counters.size % buckets == 0
+
+  width = row.counters.size / buckets
+  row.counters[bucket * width..(bucket + 1) * width].sum()
+}
+
+pub spec fn can_fold(row: Row, buckets: Int) -> Bool {
+  require buckets > 0 and row.counters.size % buckets == 0
+
+  every bucket in 0..buckets { fits(run_sum(row, buckets, bucket)) }
+}
+
+pub spec fn is_folded(large: Row, small: Row) -> Bool {
+  small.hash == large.hash
+    and large.counters.size % small.counters.size == 0
+    and every bucket, counter in small.counters {
+      counter == run_sum(large, small.counters.size, bucket)
+    }
 }

@@ -90,6 +90,25 @@ pub inline fn RowHash.slot(self, key: Fingerprint, buckets: Buckets) -> Slot {
   Slot { bucket: Int((i128(hash) * buckets) >> 61), sign: 1 - 2 * (hash & 1) }
 }
 
+// With `width` times as many buckets, a key keeps its sign, and goes to one of the `width` buckets
+// that its own was split into. Shrinking a sketch rests on this.
+pub proof fn buckets_nest(hash: RowHash, key: Fingerprint, few: Buckets, many: Buckets) {
+  require many % few == 0
+
+  spec width = many / few
+  spec coarse = hash.slot(key, few)
+  spec fine = hash.slot(key, many)
+
+  claim fine.sign == coarse.sign
+  claim coarse.bucket * width <= fine.bucket < (coarse.bucket + 1) * width
+
+  scaled = hash.cubic(key.x) * few
+  prove hash.cubic(key.x) * many == scaled * width
+  prove coarse.bucket * (1 << 61) <= scaled < (coarse.bucket + 1) * (1 << 61)
+  prove coarse.bucket * width * (1 << 61) <= scaled * width
+  prove scaled * width < (coarse.bucket + 1) * width * (1 << 61)
+}
+
 // Takes the remainder without dividing. Since 2^61 leaves a remainder of 1, the bits above the 61st
 // can be added to those below.
 inline fn reduce(n: i128) -> Residue {

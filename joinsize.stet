@@ -309,6 +309,29 @@ pub fn Sketch.merge(edit self, other: Sketch) fails Mismatch | TrackingMismatch 
 // Returns the sketch that the same calls would have made at a smaller size, with the same seed. The
 // new number of buckets has to divide the old, since a counter can't be split between two.
 pub fn Sketch.shrunk_to(self, rows: Dimension, buckets: Dimension) -> Sketch fails CannotShrink {
+  spec asked = Shape { ..@shape, rows, buckets }
+  spec is_larger = rows > @shape.rows or buckets > @shape.buckets
+  spec divides = @shape.buckets % buckets == 0
+
+  claim succeeds
+    == (not is_larger
+      and divides
+      and every row in @rows[..rows] { counters.can_fold(row, buckets) })
+  claim if fails CannotShrink { ours, wanted, reason } {
+    ours == @shape
+      and wanted == asked
+      and (reason is :larger) == is_larger
+      and (reason is :not_a_divisor) == (not is_larger and not divides)
+  }
+
+  claim if succeeds { result.shape == asked and result.total == @total }
+  claim if succeeds { identical(result.tracked, @tracked) }
+  claim if succeeds {
+    every at, row in result.rows { counters.is_folded(@rows[at], row) }
+  }
+
+  claim if asked == @shape { succeeds and result == self }
+
   (ours, wanted) = (@shape, Shape { seed: @shape.seed, rows, buckets })
   if rows > ours.rows or buckets > ours.buckets {
     fail CannotShrink { ours, wanted, reason: :larger }

@@ -3,8 +3,8 @@
 import bytes
 import ./counters { Row }
 import ./counts { Counts }
-import ./hashing { KeyHash }
-import ./joinsize { AnyKey, Count, Saved, Sketch, TrackedKey }
+import ./hashing { Fingerprint, KeyHash }
+import ./joinsize { AnyKey, CannotShrink, Count, Saved, Shape, Sketch, TrackedKey }
 import ./keys
 
 pub data Entry { key: AnyKey, count: Count }
@@ -162,6 +162,51 @@ pub fn track_then_make_calls(edit sketch: Sketch, key: AnyKey, frequency: Int, c
   }
 }
 
+// Shrinking gives the sketch that the same calls would have made at the smaller size, and isn't
+// refused if none of those were.
+pub fn build_at_two_sizes(large_shape: Shape, small_shape: Shape, calls: [Call]) -> Bool {
+  proved require small_shape.seed == large_shape.seed and small_shape.rows <= large_shape.rows
+  proved require large_shape.buckets % small_shape.buckets == 0
+
+  claim never fails CannotShrink
+  claim if succeeds { result }
+
+  var large = Sketch(large_shape), small = Sketch(small_shape)
+  proof empty_folds(large, small)
+  for call in calls {
+    invariant large.shape == large_shape and small.shape == small_shape and folds_to(large, small)
+
+    make_call_on_both(edit large, edit small, call)
+  }
+
+  shrinks_to(large, small)
+}
+
+// Merging two shrunk sketches gives what shrinking their merge does.
+pub fn merge_at_two_sizes(edit large: Sketch, other: Sketch, smaller: Shape) -> Bool {
+  claim if succeeds { result }
+
+  var small = large.shrunk_to(smaller.rows, smaller.buckets)
+  small_other = other.shrunk_to(smaller.rows, smaller.buckets)
+  spec large_before = large
+  spec small_before = small
+  large.merge(other)
+  small.merge(small_other)
+  prove every at, row in small.rows { counters.is_folded(large.rows[at], row) } by {
+    sums_fold(
+      large_before.rows[at],
+      other.rows[at],
+      large.rows[at],
+      small_before.rows[at],
+      small_other.rows[at],
+      row,
+    )
+  }
+
+  proof equal_by_counts(large.tracked, small.tracked)
+  shrinks_to(large, small) catch _ { false }
+}
+
 // A sketch that's saved and then loaded is the same sketch. std's own law for a round trip needs a
 // Map to keep its order, which is left out of the bytes on purpose. So each leg has its own claim.
 pub proof fn loads_as_saved(sketch: Sketch) {
@@ -290,6 +335,13 @@ fn make_call(edit sketch: Sketch, call: Call) {
     }
   }
 
+  claim if succeeds {
+    fingerprint = keys.fingerprint_of(before.key_hash, named)
+    every at, row in sketch.rows {
+      counters.is_moved(before.rows[at], row, fingerprint, copies_to_counters(before.tracked, call))
+    }
+  }
+
   spec start = sketch
   match call {
     :step(step) => take_step(edit sketch, step)
@@ -340,6 +392,114 @@ proof fn one_count_changes(
   prove held_back(without(after, key), hash, row, bucket)
     == held_back(after, hash, row, bucket)
       - counters.effect(row, bucket, keys.fingerprint_of(hash, key), count_in(after, key))
+}
+
+fn shrinks_to(large: Sketch, small: Sketch) -> Bool {
+  claim if folds_to(large, small) { succeeds and result }
+
+  proof equal_by_counts(large.tracked, small.tracked)
+  large.shrunk_to(small.shape.rows, small.shape.buckets) == small
+}
+
+fn make_call_on_both(edit large: Sketch, edit small: Sketch, call: Call) {
+  proved require folds_to(large, small)
+
+  claim if succeeds {
+    large.shape == old large.shape and small.shape == old small.shape
+  }
+
+  claim if succeeds { folds_to(large, small) }
+
+  spec large_before = large
+  spec small_before = small
+  spec key = keys.fingerprint_of(large.key_hash, key_of(call))
+  spec copies = copies_to_counters(large.tracked, call)
+  make_call(edit large, call)
+  make_call(edit small, call)
+  prove every at, row in small.rows { counters.is_folded(large.rows[at], row) } by {
+    move_folds(large_before.rows[at], large.rows[at], small_before.rows[at], row, key, copies)
+  }
+}
+
+proof fn empty_folds(large: Sketch, small: Sketch) {
+  require small.shape.seed == large.shape.seed and small.shape.rows <= large.shape.rows
+  require large.shape.buckets % small.shape.buckets == 0
+  require every row in large.rows { row.counters.all(counter => counter == 0) }
+  require every row in small.rows { row.counters.all(counter => counter == 0) }
+
+  claim every at, row in small.rows { counters.is_folded(large.rows[at], row) }
+}
+
+proof fn move_folds(
+  large: Row,
+  large_after: Row,
+  small: Row,
+  small_after: Row,
+  key: Fingerprint,
+  copies: Int,
+) {
+  require counters.is_folded(large, small)
+  require counters.is_moved(large, large_after, key, copies)
+  require counters.is_moved(small, small_after, key, copies)
+
+  claim counters.is_folded(large_after, small_after)
+
+  hashing.buckets_nest(large.hash, key, small.counters.size, large.counters.size)
+  prove every bucket in 0..small.counters.size {
+    counters.run_sum(large_after, small.counters.size, bucket)
+      == counters.run_sum(large, small.counters.size, bucket)
+        + counters.effect(small, bucket, key, copies)
+  } by {
+    width = large.counters.size / small.counters.size
+    range_moves(large, large_after, key, copies, bucket * width, (bucket + 1) * width)
+  }
+}
+
+proof fn range_moves(before: Row, after: Row, key: Fingerprint, copies: Int, from: Int, to: Int) {
+  require counters.is_moved(before, after, key, copies) and 0 <= from <= to <= before.counters.size
+
+  spec slot = counters.slot_in(before, key)
+
+  claim after.counters[from..to].sum()
+    == before.counters[from..to].sum()
+      + if from <= slot.bucket < to { slot.sign * copies } else { 0 }
+
+  if from < to { range_moves(before, after, key, copies, from, to - 1) }
+}
+
+proof fn sums_fold(
+  ours: Row,
+  theirs: Row,
+  sum: Row,
+  small_ours: Row,
+  small_theirs: Row,
+  small_sum: Row,
+) {
+  require counters.lines_up(ours, theirs) and counters.lines_up(small_ours, small_theirs)
+  require counters.is_folded(ours, small_ours) and counters.is_folded(theirs, small_theirs)
+  require counters.is_sum(ours, theirs, sum)
+    and counters.is_sum(small_ours, small_theirs, small_sum)
+
+  claim counters.is_folded(sum, small_sum)
+
+  buckets = small_sum.counters.size
+  prove every bucket in 0..buckets {
+    counters.run_sum(sum, buckets, bucket)
+      == counters.run_sum(ours, buckets, bucket) + counters.run_sum(theirs, buckets, bucket)
+  } by {
+    width = sum.counters.size / buckets
+    ranges_add(ours, theirs, sum, bucket * width, (bucket + 1) * width)
+  }
+}
+
+proof fn ranges_add(ours: Row, theirs: Row, sum: Row, from: Int, to: Int) {
+  require counters.lines_up(ours, theirs) and counters.is_sum(ours, theirs, sum)
+  require 0 <= from <= to <= sum.counters.size
+
+  claim sum.counters[from..to].sum()
+    == ours.counters[from..to].sum() + theirs.counters[from..to].sum()
+
+  if from < to { ranges_add(ours, theirs, sum, from, to - 1) }
 }
 
 fn without(take tracked: Counts, key: AnyKey) -> Counts {
@@ -485,4 +645,24 @@ spec fn effect_of_copies(sketch: Sketch, at: Int, bucket: Int, key: AnyKey, copi
   require 0 <= at < sketch.shape.rows
 
   counters.effect(sketch.rows[at], bucket, keys.fingerprint_of(sketch.key_hash, key), copies)
+}
+
+// How many copies of its key a call puts into the counters.
+spec fn copies_to_counters(tracked: Counts, call: Call) -> Int {
+  match call {
+    :step(step) => if tracked.has(step.entry.key) { 0 } else { change(step) }
+    :track(key, frequency) => count_in(tracked, key) - frequency
+    :release(key) => count_in(tracked, key)
+  }
+}
+
+// Whether the two sketches hold the same stream, with the second's counters gathered from the
+// first's.
+spec fn folds_to(large: Sketch, small: Sketch) -> Bool {
+  small.shape.seed == large.shape.seed
+    and small.shape.rows <= large.shape.rows
+    and large.shape.buckets % small.shape.buckets == 0
+    and small.total == large.total
+    and (every key: AnyKey { small.tracked.get(key) == large.tracked.get(key) })
+    and every at, row in small.rows { counters.is_folded(large.rows[at], row) }
 }
