@@ -171,9 +171,8 @@ the answer to a float, so even with a margin of 0, only about 16 digits are exac
 - Each margin is worked out from the sketch's own rows and buckets, the confidence that was asked
   for and those medians. The formulas that it's worked out by, in margins.stet, are only tested.
 - An estimate is labeled `:about` exactly when it's further from zero than its margin.
-- A sketch's saved bytes decode to a record from which the same sketch is rebuilt. That
-  `bytes.try_decode<Sketch>` does those two steps is only tested. Equal sketches save the same bytes,
-  in whatever order their keys were tracked.
+- Loading a saved sketch gives that sketch back, with its tracked keys. Equal sketches save the same
+  bytes, in whatever order their keys were tracked.
 - No call panics, given arguments in their stated ranges and enough memory.
 
 ## What's only tested

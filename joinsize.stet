@@ -600,6 +600,8 @@ pub data Saved is Bytes {
 
 pub Sketch is StandIn {
   fn stand_in(self) -> Saved {
+    claim @is_saved_as(result)
+
     Saved {
       shape: @shape,
       total: @total,
@@ -611,6 +613,11 @@ pub Sketch is StandIn {
   rejection = "must have as many rows and buckets as its shape says, and track no key twice"
 
   fn from_stand_in(take saved: Saved) -> Sketch? {
+    // std's law for a round trip is proved again for each type, and for a Sketch it needs this.
+    claim every sketch: Sketch {
+      if sketch.is_saved_as(old saved) { result == sketch }
+    }
+
     Saved { shape, total, counters: saved_rows, tracked: listed } = take saved
     if saved_rows.size != shape.rows or saved_rows.any(row => row.size != shape.buckets) {
       return none
@@ -706,6 +713,18 @@ spec fn Sketch.is_sum_of(self, before: Sketch, other: Sketch) -> Bool {
     and @total == before.total + other.total
     and counts.is_sum(before.tracked, other.tracked, @tracked)
     and every at, row in @rows { counters.is_sum(before.rows[at], other.rows[at], row) }
+}
+
+// The keys may be listed in any order.
+spec fn Sketch.is_saved_as(self, saved: Saved) -> Bool {
+  saved.shape == @shape
+    and saved.total == @total
+    and saved.counters.size == @rows.size
+    and (every at, row in @rows { saved.counters[at] == row.counters })
+    and saved.tracked.size == @tracked.size
+    and saved.tracked.all_distinct(each => each.key)
+    and (every each in saved.tracked { @tracked.get(each.key) == each.count })
+    and every key, _ in @tracked { saved.tracked.any(each => each.key == key) }
 }
 
 spec fn Sketch.effect_on(self, row: Row, bucket: Int, key: AnyKey, copies: Int) -> Int {

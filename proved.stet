@@ -207,9 +207,9 @@ pub fn merge_at_two_sizes(edit large: Sketch, other: Sketch, smaller: Shape) -> 
   shrinks_to(large, small) catch _ { false }
 }
 
-// A sketch that's saved and then loaded is the same sketch. std's own law for a round trip needs a
-// Map to keep its order, which is left out of the bytes on purpose. So each leg has its own claim.
+// A sketch that's saved and then loaded is the same sketch.
 pub proof fn loads_as_saved(sketch: Sketch) {
+  claim bytes.try_decode<Sketch>(bytes.encode(sketch)) == sketch
   claim bytes.encode(sketch) == bytes.encode(sketch.stand_in())
   claim bytes.try_decode<Saved>(bytes.encode(sketch)) == sketch.stand_in()
   claim Sketch.from_stand_in(sketch.stand_in()) == sketch
