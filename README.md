@@ -3,7 +3,8 @@ Estimates how many rows a join would have, without running it. Each table feeds 
 sketch of a fixed size, 288 KiB by default, and can delete them again. Two sketches then give the size
 of their join and the distance between their frequencies, and one gives its table's skew. Every
 estimate comes with an error margin, and [hot keys](#hot-keys) can be found and counted exactly to
-narrow it. The method is known as Fast-AGMS.
+narrow it. A large sketch can be [shrunk](#shrinking) to meet a smaller one. The method is known as
+Fast-AGMS.
 
 Add it to your program with `stet add PATH_TO_THIS_FOLDER local/joinsize`.
 
@@ -41,6 +42,7 @@ demo/main.stet is a longer example, which `stet run demo/main.stet` builds and r
 | `frequency(key)`, `frequency_int` | Estimates one key's frequency. A tracked key's is its count, with a margin of 0 | |
 | `hot_keys(candidates)` | Returns each untracked `key` whose frequency is distinguishable from zero, once, with its `estimate`. The largest comes first, ignoring sign, and ties keep their order. The list can be of text, bytes or Ints | |
 | `merge(other)` | Adds another sketch's stream, so that a table can be sketched in parts. Both have to track the same keys | `Mismatch`, `TrackingMismatch { key }`, `Overflow` |
+| `shrunk_to(rows, buckets)` | Returns a smaller sketch of the same stream, and leaves this one as it is. The new number of buckets has to divide the old | `CannotShrink { ours, wanted, reason }` |
 | `join_size(other)` | Estimates the number of pairs with equal keys | `Mismatch` |
 | `self_join_size()` | Estimates the sum of the squared frequencies | |
 | `skew()` | Estimates how often a random item's key occurs, which is 1 if no key repeats. It's none unless the total is positive, and has no such meaning if any key's frequency is negative | |
@@ -54,7 +56,7 @@ from zero than its margin. An interval has a `value` and a `margin`, which are f
 
 With the default shape, an insertion took 60 to 110 ns and a join's estimate about 0.1 ms, on one core
 of a Xeon server. With 10,000 keys tracked, an insertion took 1.2 to 1.8 times as long. Searching a
-million candidates took 0.4 s.
+million candidates took 0.4 s, and shrinking a million counters 2 to 50 ms.
 
 ## Hot keys
 One hot key can make an estimate useless. If a guest customer has a tenth of 2.2 million orders, their
@@ -110,8 +112,48 @@ fn main() {
   be high only because keys collided, and tracking those takes out the errors on one side alone. That
   can happen even among the keys that `hot_keys` returns, since the confidence is for each candidate
   and not for the whole list. So skip a key whose exact count is within the margin, as above.
-- **Don't find hot keys with a sketch of one row.** Two keys that cancel in it are never found, and
-  once the others are tracked, the margin is too small to cover those two.
+- **Tracking the keys that a sketch of one row finds can break the margins too,** even if it was
+  shrunk from more rows. It can be searched, but two keys that cancel in it are never found, and once
+  the others are tracked, the margin is too small to cover those two.
+
+## Shrinking
+Sketches of different sizes can't be compared, and nothing is shrunk unless you ask. `shrunk_to` gives
+the sketch that you'd have had by building it at the smaller size, so the table needn't be read again.
+It has the same seed, total and tracked keys, and the wider margins of its new size.
+
+```stet
+import local/joinsize { Shape, Sketch }
+
+fn main() {
+  // A margin of 2% takes 38,991 buckets. Rounding up to 40,960 lets it shrink to the default 4,096.
+  fine = Shape.for_margin(2027, 0.02) else panic("2% is within reach")
+  var orders = Sketch(Shape { ..fine, buckets: fine.buckets.round_up(4096) })
+  var visits = Sketch(Shape { seed: 2027 })
+  orders.insert("ann", count: 30)
+  visits.insert("ann", count: 200)
+  visits.insert("cy", count: 50)
+
+  small_orders = orders.shrunk_to(visits.shape.rows, visits.shape.buckets) catch refusal {
+    Log.line("{refusal}")
+    return
+  }
+
+  Console.print("{small_orders.join_size(visits)} rows")  // This prints "6000 ± 398 rows".
+}
+```
+
+A refusal has the sketch's shape as `ours`, the one that you asked for as `wanted`, and a `reason`:
+
+| Reason | When |
+|-|-|
+| `:larger` | You asked for more rows or more buckets |
+| `:not_a_divisor` | The new number of buckets doesn't divide the old. A counter would have to be split, and it doesn't say which keys it holds |
+| `:overflow` | A new counter, which is the sum of some old ones, wouldn't fit in 64 bits |
+
+**Build a large sketch with a multiple of the buckets that you'll shrink it to.** `Shape.for_margin`
+seldom gives one, so round its buckets up, as above. If neither of two sketches' buckets divides the
+other's, both can still be shrunk to a common divisor, though that may be too few to be of use. Any
+smaller number of rows will do.
 
 ## Margins
 The true answer is within the margin for at least 99% of seeds. For another level, pass an estimate
@@ -158,6 +200,13 @@ the answer to a float, so even with a margin of 0, only about 16 digits are exac
   Two rows are only ever multiplied, subtracted or added if they have the same hash and size.
   Otherwise a merge fails with `TrackingMismatch` exactly when only one side tracks some key, and
   names such a key.
+- A shrunk sketch has the size that was asked for, and the same seed, total, tracked keys and counts.
+  Asking for the same size gives an equal sketch. Shrinking is refused exactly for the three reasons
+  above, with the reason and both shapes. It only reads the original, so the compiler rules out any
+  change to that.
+- After any insertions, deletions, tracking and releasing, shrinking gives the very sketch that those
+  calls make at the smaller size. Merging two shrunk sketches gives what shrinking their merge does.
+  Both hold provided that none of the other calls is refused, at either size.
 - A join or a self-join is estimated by the median of all the rows' sums, a distance by the root of
   such a median, and a skew by the self-join over the total. If most of the sums are in some range,
   so are the middle one or two, however wild the rest are. The counters for those sums are worked out

@@ -83,6 +83,13 @@ test "buckets that don't divide the sketch's are refused, whatever it holds" {
     and wanted == shape_of(5, buckets)
 }
 
+test "a shape that's chosen for a margin shrinks to the default once it's rounded up" {
+  fine = Shape.for_margin(2027, 0.02) else panic("2% is within reach")
+  orders = sketch_of(Shape { ..fine, buckets: fine.buckets.round_up(4096) }, [("ann", 30)])
+  expect fine.buckets == 38_991 and orders.shape.buckets == 40_960
+  expect orders.shrunk_to(9, 4096) == sketch_of(Shape { seed: 2027 }, [("ann", 30)])
+}
+
 fn with_counters(counters: List<List<Int>>) -> Sketch {
   saved = joinsize.Saved { shape: shape_of(counters.size, counters[0].size), total: 0, counters }
   bytes.try_decode<Sketch>(bytes.encode(saved)) else panic("the counters fit their shape")
