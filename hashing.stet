@@ -103,10 +103,8 @@ pub proof fn buckets_nest(hash: RowHash, key: Fingerprint, few: Buckets, many: B
   claim coarse.bucket * width <= fine.bucket < (coarse.bucket + 1) * width
 
   scaled = hash.cubic(key.x) * few
-  prove hash.cubic(key.x) * many == scaled * width
   prove coarse.bucket * (1 << 61) <= scaled < (coarse.bucket + 1) * (1 << 61)
   prove coarse.bucket * width * (1 << 61) <= scaled * width
-  prove scaled * width < (coarse.bucket + 1) * width * (1 << 61)
 }
 
 // Takes the remainder without dividing. Since 2^61 leaves a remainder of 1, the bits above the 61st

@@ -172,9 +172,9 @@ pub fn build_at_two_sizes(large_shape: Shape, small_shape: Shape, calls: [Call])
   claim if succeeds { result }
 
   var large = Sketch(large_shape), small = Sketch(small_shape)
-  proof empty_folds(large, small)
   for call in calls {
-    invariant large.shape == large_shape and small.shape == small_shape and folds_to(large, small)
+    // The prover can find this one, but it's why the law holds.
+    invariant folds_to(large, small)
 
     make_call_on_both(edit large, edit small, call)
   }
@@ -203,7 +203,6 @@ pub fn merge_at_two_sizes(edit large: Sketch, other: Sketch, smaller: Shape) -> 
     )
   }
 
-  proof equal_by_counts(large.tracked, small.tracked)
   shrinks_to(large, small) catch _ { false }
 }
 
@@ -397,7 +396,6 @@ proof fn one_count_changes(
 fn shrinks_to(large: Sketch, small: Sketch) -> Bool {
   claim if folds_to(large, small) { succeeds and result }
 
-  proof equal_by_counts(large.tracked, small.tracked)
   large.shrunk_to(small.shape.rows, small.shape.buckets) == small
 }
 
@@ -419,15 +417,6 @@ fn make_call_on_both(edit large: Sketch, edit small: Sketch, call: Call) {
   prove every at, row in small.rows { counters.is_folded(large.rows[at], row) } by {
     move_folds(large_before.rows[at], large.rows[at], small_before.rows[at], row, key, copies)
   }
-}
-
-proof fn empty_folds(large: Sketch, small: Sketch) {
-  require small.shape.seed == large.shape.seed and small.shape.rows <= large.shape.rows
-  require large.shape.buckets % small.shape.buckets == 0
-  require every row in large.rows { row.counters.all(counter => counter == 0) }
-  require every row in small.rows { row.counters.all(counter => counter == 0) }
-
-  claim every at, row in small.rows { counters.is_folded(large.rows[at], row) }
 }
 
 proof fn move_folds(
@@ -481,25 +470,6 @@ proof fn sums_fold(
     and counters.is_sum(small_ours, small_theirs, small_sum)
 
   claim counters.is_folded(sum, small_sum)
-
-  buckets = small_sum.counters.size
-  prove every bucket in 0..buckets {
-    counters.run_sum(sum, buckets, bucket)
-      == counters.run_sum(ours, buckets, bucket) + counters.run_sum(theirs, buckets, bucket)
-  } by {
-    width = sum.counters.size / buckets
-    ranges_add(ours, theirs, sum, bucket * width, (bucket + 1) * width)
-  }
-}
-
-proof fn ranges_add(ours: Row, theirs: Row, sum: Row, from: Int, to: Int) {
-  require counters.lines_up(ours, theirs) and counters.is_sum(ours, theirs, sum)
-  require 0 <= from <= to <= sum.counters.size
-
-  claim sum.counters[from..to].sum()
-    == ours.counters[from..to].sum() + theirs.counters[from..to].sum()
-
-  if from < to { ranges_add(ours, theirs, sum, from, to - 1) }
 }
 
 fn without(take tracked: Counts, key: AnyKey) -> Counts {
