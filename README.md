@@ -205,8 +205,8 @@ the answer to a float, so even with a margin of 0, only about 16 digits are exac
   above, with the reason and both shapes. It only reads the original, so the compiler rules out any
   change to that.
 - After any insertions, deletions, tracking and releasing, shrinking gives the very sketch that those
-  calls make at the smaller size. Merging two shrunk sketches gives what shrinking their merge does.
-  Both hold provided that none of the other calls is refused, at either size.
+  calls make at the smaller size, provided that none of them is refused at either size. Merging two
+  shrunk sketches gives what shrinking their merge does, provided that neither merge is refused.
 - A join or a self-join is estimated by the median of all the rows' sums, a distance by the root of
   such a median, and a skew by the self-join over the total. If most of the sums are in some range,
   so are the middle one or two, however wild the rest are. The counters for those sums are worked out
