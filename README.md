@@ -178,50 +178,58 @@ the answer to a float, so even with a margin of 0, only about 16 digits are exac
   with the same low 32 bits count as one key. Use a random seed, or plain ones such as 1, 2 and 3.
 
 ## What's proved
-- Deleting the keys that were inserted, in any order, restores every counter, every tracked count and
-  the total, provided that no call is refused. Deletions that undo their insertions in reverse order
-  are never refused.
-- The same insertions and deletions give the same sketch in any order, again if none is refused.
-  Starting from an empty sketch, none is refused while all their counts add up to less than 2^63.
-- An insertion or a deletion moves one counter in each row by its count, or for a tracked key just
-  that key's count. Tracking or releasing a key moves its counters by the change in its count, and
-  leaves the total alone. A merge adds the matching counters and counts. A change is refused as an
-  overflow exactly when a counter, a count or the total wouldn't fit in 64 bits, and a refused change
-  leaves the sketch as it was.
-- After any insertions, deletions, tracking and releasing, with any counts, releasing every key that's
-  listed leaves the sketch that only had the insertions and deletions, provided that no call is
-  refused. With merges among them, that's only tested.
-- Until a key is released or tracked again, its count is its starting count plus its insertions, less
-  its deletions. Nothing that's done to another key moves it.
-- A key's counter and sign are the ones that the formulas in hashing.stet's claims give, for
-  every seed, row and length of key. Those use std's SipHash-1-3 and SplitMix64. The proof doesn't
-  say that they're good hashes, or that nobody has edited the formulas.
+The proofs cover the counters and counts, and how an estimate is put together from them. They don't
+show that an estimate is close to the truth, or that it's printed correctly.
+
+**Changes**
+- An insertion or a deletion moves the total by its count. It also moves one counter in each row, or
+  for a tracked key, just that key's count.
+- Tracking or releasing a key moves its counters by the change in its count, and leaves the total
+  alone. A merge adds the matching counters, counts and totals.
+- A change is refused as an overflow exactly when a counter, a count or the total wouldn't fit in 64
+  bits. A refused change leaves the sketch as it was.
+- Starting from an empty sketch, no insertion or deletion is refused while all their counts add up to
+  less than 2^63. Nor are deletions that undo the latest insertions in reverse order.
 - `join_size`, `distance` and `merge` fail with `Mismatch` exactly when the seeds or sizes differ.
-  Two rows are only ever multiplied, subtracted or added if they have the same hash and size.
   Otherwise a merge fails with `TrackingMismatch` exactly when only one side tracks some key, and
   names such a key.
 - A shrunk sketch has the size that was asked for, and the same seed, total, tracked keys and counts.
-  Asking for the same size gives an equal sketch. Shrinking is refused exactly for the three reasons
-  above, with the reason and both shapes. It only reads the original, so the compiler rules out any
-  change to that.
+  Asking for the same size gives an equal sketch. The original never changes.
+- Shrinking is refused exactly for the [three reasons](#shrinking) above, with the reason and both
+  shapes.
+
+**Several calls in a row,** provided that none of them is refused
+- Inserting keys and then deleting them, in any order, restores the whole sketch, if no key is tracked
+  or released in between.
+- The same insertions and deletions give the same sketch in any order.
+- A tracked key's count is its starting count plus its insertions, less its deletions, until it's
+  released, tracked again or merged. Nothing that's done to another key moves it.
+- Releasing every tracked key leaves the sketch that you'd have had without tracking, whatever counts
+  you gave. With merges along the way, that's only tested.
 - After any insertions, deletions, tracking and releasing, shrinking gives the very sketch that those
-  calls make at the smaller size, provided that none of them is refused at either size. Merging two
-  shrunk sketches gives what shrinking their merge does, provided that neither merge is refused.
-- A join or a self-join is estimated by the median of all the rows' sums, a distance by the root of
-  such a median, and a skew by the self-join over the total. If most of the sums are in some range,
-  so are the middle one or two, however wild the rest are. The counters for those sums are worked out
-  as if the keys that only one side tracks were released, and no others. Adding up a row, and adding
-  the exact part to the median, are only tested.
+  calls make at the smaller size. Merging two shrunk sketches gives what shrinking their merge does.
+
+**Estimates**
+- A join or a self-join is estimated from the median of all the rows' sums, a distance from the root
+  of such a median, and a skew from the self-join over the total. If most of the sums are in some
+  range, so are the middle one or two, however wild the rest are. Working out each row's sum is only
+  tested. So are treating a key that only one side tracks as released, and adding the exact part from
+  tracked keys.
 - A tracked key's frequency is its count, with a margin of 0, and any other's is a median across all
   the rows. Reading its counter and sign in a row is only tested.
+- Each margin is worked out from those medians, the sketch's own rows and buckets, and the confidence
+  that was asked for. The formulas, in margins.stet, are only tested.
+- An estimate is labeled `:about` exactly when it's further from zero than its margin.
 - `hot_keys` returns every untracked candidate whose frequency is labeled `:about`, with that estimate.
   It returns no key twice, and none that's tracked or labeled otherwise. Their order, and turning a
   candidate into a key, are only tested.
-- Each margin is worked out from the sketch's own rows and buckets, the confidence that was asked
-  for and those medians. The formulas that it's worked out by, in margins.stet, are only tested.
-- An estimate is labeled `:about` exactly when it's further from zero than its margin.
-- Loading a saved sketch gives that sketch back, with its tracked keys. Equal sketches save the same
-  bytes, in whatever order their keys were tracked.
+
+**Hashes, saving and panics**
+- A key's counter and sign always follow the formulas in hashing.stet's claims, which use SipHash-1-3
+  and SplitMix64. The proof doesn't say that they're good hashes, or that nobody has edited the
+  formulas.
+- Loading the bytes that this release saved gives the same sketch back, with its tracked keys. Equal
+  sketches save the same bytes, in whatever order their keys were tracked.
 - No call panics, given arguments in their stated ranges and enough memory.
 
 ## What's only tested
