@@ -1,5 +1,60 @@
 # Reviews
 
+## 2027-01-07, a second review after "Shrink a sketch" (8500031)
+One new bug was found. The code hasn't changed since the review below, so its bug is still open too.
+
+### Bug: after a round of README.md's hot-key loop, the 99% margins can miss for every seed
+Run that loop as it's written, with all the Int keys as candidates, exact counts, its check against
+the margin, and each key tracked on both sides. Read the estimate after the first round, as it does.
+
+With `Shape.for_margin(2027, 0.01)`, which is 9 by 152,918, give orders 1,000 copies of each of 0 to
+8,599, and 48 of each of the next 400,000. Give visits 100 and 5 copies of the same keys. The join is
+8,600 × 1,000 × 100 + 400,000 × 48 × 5 = **956,000,000**.
+
+| When | Keys tracked | `orders.join_size(visits)` | Holds the truth |
+|-|-|-|-|
+| Before tracking | 0 | `954148000 ± 9542193` | yes |
+| After round 1 | 6,716 | `943092960 ± 2715478` | **no, it's 4.8 margins too low** |
+| After round 2, the last | 8,600 | `956019680 ± 960196` | yes |
+
+So the round made the error seven times larger while it narrowed the margin, and a planner that trusts
+`high()` is 10 million rows short. Orders' self-join is then `9394460416 ± 23633739` for 9,521,600,000.
+It isn't one unlucky seed. These are the misses after round 1, where 1% are allowed:
+
+| Size | Hot keys, and others | Seeds | Join | Self-join |
+|-|-|-|-|-|
+| 9 by 152,918 | As above | 100, from 2027 | 100% | 100% |
+| 9 by 152,918 | As above, but orders has 950 + id % 101 of each hot key | 40, from 2027 | 100% | 100% |
+| 9 by 40,960, README.md's large sketch | 2,300 as above, and 100,000 with 50 and 5 copies | 200, from 2027 | 100% | 100% |
+| 9 by 4,096, the default | 215 as above, and 10,000 with 48 and 5 copies | 2,000, from 2027 | 2.3% | 8.6% |
+| 2 by 528,759, `for_margin`'s for 5% | 350 with 1,000 and 10 copies, and no others | 1,000, from 0 | 9.9% | 9.9% |
+
+In the last row, skew and distance missed as often, and seed 2 gave `3490000 ± 500` for 3,500,000.
+
+Rule 5 in NOTES.md rules this out, and none of its exceptions applies: every starting count was true,
+every tracked key's exact count was beyond the margin, and there's more than one row. README.md says
+that the reasoning doesn't strictly cover these rounds, but it recommends them as the safe way, prints
+each round's estimate, and never says that they have to be run to the end.
+
+No seed missed before tracking, or once the loop had ended. With nine rows, none missed when as many
+keys were tracked by their ids instead, and it took many keys with frequencies a little above
+`hot_keys`' margin. Hot keys spread from 700 to 1,300, and uniform, Zipf and exponential frequencies,
+missed in no round, over 10 to 40 seeds each.
+
+### What else was tried, with nothing wrong
+- All 138 tests pass as JavaScript and as Wasm, including those that pin the counters and saved bytes.
+- From a program that imports the package: sketches saved inside its own record, map, list and
+  optional, two saved end to end, the first release's bytes inside a list, and another type's bytes,
+  which are refused. Eight parts that were sketched by tasks merged into the sketch of the whole. Each
+  kind of failure prints its message.
+- A sketch that saves as 4.5 GB, which is past 2^32 bytes, loads back equal. That took 16 s in all, and
+  17 GB of memory with the original and the bytes still held.
+- `for_margin` gave the margin that was asked for, to within rounding, in 240 mixes of rows, confidence
+  and margin.
+- Times, with up to 10,001 rows or 200,000 tracked keys of 1 KB. None came near a second a call, but
+  two are slower than they look. At 9 by 152,918, `frequency` takes 125 µs a key where `hot_keys` takes
+  0.3, and one key that only one side tracks takes a join from 0.4 ms to 28 ms.
+
 ## 2027-01-07, after "Shrink a sketch" (a06b85b)
 One bug was found. It's in how an estimate prints, and none was found in shrinking.
 
