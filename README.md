@@ -67,37 +67,58 @@ So find the hot keys in a sample, count them in the real tables, and track them.
 margins, so the next round can find smaller ones.
 
 ```stet
-import local/joinsize { Shape, Sketch }
+import local/joinsize { Confidence, Shape, Sketch }
 
-// These stand for exact counts, such as `select count(*) from orders where customer = …`.
-fn orders_of(id: Int) -> Int { if id == 0 { 222_222 } else if id == 1 { 9000 } else { 10 } }
-fn customers_with(_id: Int) -> Int { 1 }
+// Exact counts by id. They stand for queries like `select count(*) from orders where customer = …`.
+pub data Tables { orders: List<Int>, customers: List<Int> }
 
-fn main() {
-  shape = Shape { seed: 2027 }
-  var orders = Sketch(shape), customers = Sketch(shape)
-  for id in 0..200_000 {
-    orders.insert_int(id, orders_of(id))
-    customers.insert_int(id)
+pub data Sketches { orders: Sketch, customers: Sketch }
+
+pub fn Sketches.new(tables: Tables, shape: Shape) -> Sketches {
+  Sketches {
+    orders: sketch_of(tables.orders, shape),
+    customers: sketch_of(tables.customers, shape),
+  }
+}
+
+fn sketch_of(counts: [Int], shape: Shape) -> Sketch {
+  var sketch = Sketch(shape)
+  for id, count in counts { sketch.insert_int(id, count) }
+  sketch
+}
+
+// Runs one round, and returns whether it tracked any key.
+pub fn Sketches.track_hot_keys(
+  edit self,
+  tables: Tables,
+  sample: [Int],
+  confidence: Confidence = 0.99,
+) -> Bool {
+  var has_tracked = false
+  for hot in @orders.hot_keys(sample, confidence) {
+    count = tables.orders[hot.key]
+
+    // A key can look hot just by sharing its counters, so the exact count decides.
+    if F64(count).abs() <= hot.estimate.interval().margin { continue }
+    @orders.track_int(hot.key, count)
+    @customers.track_int(hot.key, tables.customers[hot.key])
+    has_tracked = true
   }
 
+  has_tracked
+}
+
+fn main() {
+  tables = Tables {
+    orders: [222_222, 9000] + List.filled(199_998, 10),
+    customers: List.filled(200_000, 1),
+  }
+
+  var sketches = Sketches(tables, Shape { seed: 2027 })
   sample = [0, 41, 1, 0, 977]  // The customers of a few random orders.
-  loop {
-    var has_tracked = false
-    for hot in orders.hot_keys(sample) {
-      count = orders_of(hot.key)
-
-      // A key can look hot just by sharing its counters, so the exact count decides.
-      if F64(count).abs() <= hot.estimate.interval().margin { continue }
-      orders.track_int(hot.key, count)
-      customers.track_int(hot.key, customers_with(hot.key))
-      has_tracked = true
-    }
-
-    if not has_tracked { break }
-
+  while sketches.track_hot_keys(tables, sample) {
     // This prints "2202022 ± 287115", and in the next round "2202482 ± 126933".
-    Console.print("{orders.join_size(customers)}")
+    Console.print("{sketches.orders.join_size(sketches.customers)}")
   }
 }
 ```
