@@ -69,3 +69,53 @@ test "so they do with one row, in which two hot keys cancel" {
   expect "{sketches.orders.self_join_size()}" == "35000000 ± 0"
   expect sketches.orders.tracked_keys().size == 35
 }
+
+// It's hardest when the hot keys are just above the search's margin, since collisions then decide
+// which of them are found. `crowding` is the share of the most such keys that could stand out.
+fn crowded_tables(
+  shape: Shape,
+  confidence: Confidence,
+  crowding: F64,
+  others_each: Size,
+) -> Tables {
+  one_share = sketch_of(tables_with(1, 0).orders, shape).frequency_int(0, confidence).interval()
+  hot_ids = (crowding * (one_share.value / one_share.margin).powi(2)).to_int() else {
+    panic("the sketch is large enough to search")
+  }
+
+  tables_with(hot_ids, hot_ids * others_each)
+}
+
+fn Sketches.are_all_within_margins(self, tables: Tables) -> Bool {
+  Tables { orders, customers } = tables
+  ids = tables.ids()
+  squares = F64(orders.sum(count => count * count))
+  distance = F64(ids.sum(id => (orders[id] - customers[id]).pow(2))).sqrt()
+  skew = @orders.skew() else panic("there are orders")
+  @join().interval().has(F64(ids.sum(id => orders[id] * customers[id])))
+    and @orders.self_join_size().interval().has(squares)
+    and skew.interval().has(squares / F64(orders.sum()))
+    and @orders.distance(@customers).interval().has(distance)
+    and @orders.frequency_int(0).interval().has(F64(orders[0]))
+}
+
+// A seed counts as a miss if any estimate misses in any round, so this covers every way to stop.
+test "every margin holds wherever the rounds stop, with any number of rows" {
+  set_time_limit(120s)
+  (rows, confidence) = (each(1, 2, 3, 4, 9, 16), Confidence(each(0.5, 0.99)))
+  (crowding, others_each) = each((0.7, 0), (0.95, 0), (0.9, 5))
+  tables = crowded_tables(Shape { seed: 0, rows }, confidence, crowding, others_each)
+  var misses = 0
+  for seed in 0..100 {
+    var sketches = Sketches(tables, Shape { seed: u64(seed), rows }), has_missed = false
+    while sketches.track_hot_keys(tables, tables.ids(), confidence) {
+      if not sketches.are_all_within_margins(tables) { has_missed = true }
+    }
+
+    expect not sketches.orders.tracked_keys().is_empty()
+    expect sketches.join().interval().margin.is_finite()
+    misses += Int(has_missed)
+  }
+
+  expect misses <= 1
+}
