@@ -1,13 +1,11 @@
 # Notes
 
 ## Open questions about the spec
-- **Is it enough that a sketch only shrinks to a number of buckets that divides its own?** Any other
-  number splits some bucket between two new ones, and a counter doesn't say which of its keys go
-  where. A guess would break rules 1 and 6, so that's refused as a request that can't be met. The
-  catch is that `Shape.for_margin` seldom gives a multiple of the default 4,096. For 2% it gives
-  38,991, and a sketch that was built so has to be built again to join one of the default size.
-  README.md shows how to round the buckets up first. `for_margin` itself is as it was, since saved
-  sketches rely on its answers.
+- **Does stopping the rounds because of what an estimate says count as reading the sketch?** Rule 5
+  covers each round's estimate, so README.md says that you can stop anywhere. But someone who reads
+  them to decide where to stop has chosen among them, and strictly, their risks then add up: at most 3%
+  for three rounds at 99%. README.md leaves that out, to keep to one rule, since even the worst choice
+  of round hasn't been seen to miss more often than one estimate may.
 
 ## Rules that must always hold
 1. Deleting what I inserted puts every counter, and every tracked key's count, back exactly as it
@@ -18,10 +16,9 @@
    different keys are never combined. Nothing is shrunk unless I ask for it.
 4. An estimate that's no larger than its margin, ignoring its sign, is labeled as indistinguishable
    from zero, and no other is. That's judged on the whole answer, including its exact part.
-5. The true answer is within every margin at least as often as the confidence says, unless I gave a
-   wrong starting count, or tracked keys merely because their estimates ranked highest. That includes
-   tracking a key from `hot_keys` whose exact count is within the margin, and tracking the keys that
-   were found with a sketch of one row. A margin needn't cover the answer's final rounding to a float.
+5. If my starting counts were true, and I chose the keys to track without reading a sketch of the same
+   seed, the true answer is within every margin at least as often as the confidence says. A margin
+   needn't cover the answer's final rounding to a float.
 6. The same seed, size and keys give the same counters, in any order, on any machine and in every
    release, whether the sketch was built at that size or shrunk to it. The order in which keys were
    tracked affects neither equality nor the saved bytes.
@@ -51,7 +48,7 @@
 - Shrinking adds neighboring counters, so it's refused if one of the new counters wouldn't fit. The
   rows that are dropped don't count. Like any refusal to shrink, that gives both sizes. A size that's
   larger is reported first, then buckets that don't divide, and then an overflow.
-- A sketch of one row can be searched for hot keys, though rule 5 doesn't cover tracking them.
+- Any sketch can be searched for hot keys, and any key tracked, even where rule 5 doesn't cover it.
 - A sketch that's too small for the confidence gives an infinite margin even if every key is tracked,
   since it can't tell that there are no others. Only a tracked key's frequency is still exact.
 - Sketches that were saved before keys could be tracked still load, and track nothing. A release from

@@ -63,8 +63,13 @@ One hot key can make an estimate useless. If a guest customer has a tenth of 2.2
 join with 200,000 customers is "indistinguishable from zero (3112240 ± 6355921)". With that one key
 tracked on both sides, it's 2193632 ± 126942.
 
-So find the hot keys in a sample, count them in the real tables, and track them. That narrows the
-margins, so the next round can find smaller ones.
+**The margins hold if the keys to track were chosen without reading any sketch that has the same
+seed.** A sketch can't tell how its keys were chosen, so that's up to you.
+
+So find the hot keys in a second sketch of the table, with another seed. Count them in the real tables,
+and track each one in that sketch and in both that are joined. That narrows the second sketch's margins
+too, so the next round can find smaller keys. The estimates are good after every round, wherever you
+stop, and with any number of rows.
 
 ```stet
 import local/joinsize { Confidence, Shape, Sketch }
@@ -72,12 +77,14 @@ import local/joinsize { Confidence, Shape, Sketch }
 // Exact counts by id. They stand for queries like `select count(*) from orders where customer = …`.
 pub data Tables { orders: List<Int>, customers: List<Int> }
 
-pub data Sketches { orders: Sketch, customers: Sketch }
+// `finder` is a second sketch of the orders, with another seed. It's only for finding keys.
+pub data Sketches { orders: Sketch, customers: Sketch, finder: Sketch }
 
 pub fn Sketches.new(tables: Tables, shape: Shape) -> Sketches {
   Sketches {
     orders: sketch_of(tables.orders, shape),
     customers: sketch_of(tables.customers, shape),
+    finder: sketch_of(tables.orders, Shape { ..shape, seed: shape.seed +% 1 }),
   }
 }
 
@@ -95,11 +102,12 @@ pub fn Sketches.track_hot_keys(
   confidence: Confidence = 0.99,
 ) -> Bool {
   var has_tracked = false
-  for hot in @orders.hot_keys(sample, confidence) {
+  for hot in @finder.hot_keys(sample, confidence) {
     count = tables.orders[hot.key]
 
-    // A key can look hot just by sharing its counters, so the exact count decides.
+    // A key can look hot just by sharing its counters, and then isn't worth tracking.
     if F64(count).abs() <= hot.estimate.interval().margin { continue }
+    @finder.track_int(hot.key, count)
     @orders.track_int(hot.key, count)
     @customers.track_int(hot.key, tables.customers[hot.key])
     has_tracked = true
@@ -123,19 +131,16 @@ fn main() {
 }
 ```
 
+- **The second sketch costs as much as the first.** That's another 288 KiB at the default
+  size, and each of the table's insertions and deletions is made twice. Take no estimates from it,
+  since its own keys were chosen by reading it.
+- **Keys that you already know, or pick from a sample alone, need no second sketch.** Just track them.
 - **Track a key on both sides.** In a join or a distance, keys that both sides track contribute
   exactly, and only the rest give a margin. A key that only one side tracks is treated as if released.
   A self-join and a skew use all of a sketch's tracked keys.
 - **A wrong starting count gives wrong answers,** and no margin shows it. The count is taken on trust,
   so use the exact frequency of what the sketch holds so far, and never the estimate. To mend one,
   track the key again with the right count, or release it, which undoes any count.
-- **Tracking keys merely because their estimates rank highest can break the margins.** An estimate can
-  be high only because keys collided, and tracking those takes out the errors on one side alone. That
-  can happen even among the keys that `hot_keys` returns, since the confidence is for each candidate
-  and not for the whole list. So skip a key whose exact count is within the margin, as above.
-- **Tracking the keys that a sketch of one row finds can break the margins too,** even if it was
-  shrunk from more rows. It can be searched, but two keys that cancel in it are never found, and once
-  the others are tracked, the margin is too small to cover those two.
 
 ## Shrinking
 Sketches of different sizes can't be compared, and nothing is shrunk unless you ask. `shrunk_to` gives
@@ -179,8 +184,9 @@ smaller number of rows will do.
 ## Margins
 The true answer is within the margin for at least 99% of seeds. For another level, pass an estimate
 `confidence: 0.9`, or any number between 0 and 1. The bound holds however skewed the keys are, so
-the real error is usually far smaller. margins.stet has the reasoning. A margin doesn't cover rounding
-the answer to a float, so even with a margin of 0, only about 16 digits are exact.
+the real error is usually far smaller. margins.stet has the reasoning. If you track keys, give their
+true counts, and choose them as [Hot keys](#hot-keys) says. A margin doesn't cover rounding the answer
+to a float, so even with a margin of 0, only about 16 digits are exact.
 
 - **A join's margin is a share of sqrt(A × B),** where A and B are the two self-join sizes, and not
   of the join's own size. It's 6.4% with the default shape, and four times the buckets about halve
@@ -256,8 +262,8 @@ show that an estimate is close to the truth, or that it's printed correctly.
 ## What's only tested
 - How often the margins hold. Estimates are compared with exact counts of uniform, skewed and signed
   streams over many seeds, and of two million keys with one seed. No proof covers a probability. That
-  includes rounds of tracking like those above, which choose keys with the sketch's help, so that the
-  reasoning in margins.stet doesn't strictly cover them.
+  includes the rounds of tracking above, which are demo/hot_keys.stet. Its tests check every round, with
+  1 to 16 rows, on tables with many keys that are only just hot enough to find.
 - The rows' sums and the margins' formulas. tests/model.tests compares every estimate with a plain
   model, on up to 130 rows that disagree with each other, and works each margin back to its risk.
 - The exact part of an estimate, against big integers, and the estimates of sketches that track keys,

@@ -223,6 +223,8 @@ fn Sketch.update_counters(edit self, key: Fingerprint, change: Change) fails Ove
 // Starts to count a key that's text or bytes exactly, outside the counters. `frequency` is its
 // frequency so far, and that many copies leave the counters. It's taken on trust, and a wrong one
 // gives wrong answers until the key is released or tracked again, which replaces its count.
+//
+// The margins hold if the key was chosen without reading any sketch that has this one's seed.
 pub fn Sketch.track(edit self, key: [u8], frequency: Int = 0) fails Overflow {
   claim @is_recounted_from(old self, :bytes(key), frequency, succeeds)
 
@@ -483,6 +485,9 @@ pub data HotKey<K> { key: K, estimate: Estimate }
 // Returns the untracked candidates whose frequency is distinguishable from zero, each once. The
 // largest comes first, ignoring sign, and ties keep the order given. The candidates can be text,
 // bytes or Ints.
+//
+// To choose keys to track, search a second sketch of the stream, with another seed. Tracking the
+// keys that are found here can break the margins of any sketch that has this one's seed.
 pub fn Sketch.hot_keys<K: Candidate + Copy>(
   self,
   candidates: [K],

@@ -6,6 +6,9 @@
 // more than e * sqrt(AB) is then at most 2 / (buckets * e^2). The median is only that far off if at
 // least half of the rows are, and the rows are independent.
 //
+// These chances are over the seed, so what's in the counters mustn't depend on it. That's why the
+// keys to track, which leave the counters, can't be chosen by reading a sketch of the same seed.
+//
 // A risk here is the chance of being off by more than the margin.
 
 // The e above, for which the median has at most this risk.

@@ -5,12 +5,14 @@ import joinsize { Confidence, Shape, Sketch }
 // Exact counts by id. They stand for queries like `select count(*) from orders where customer = …`.
 pub data Tables { orders: List<Int>, customers: List<Int> }
 
-pub data Sketches { orders: Sketch, customers: Sketch }
+// `finder` is a second sketch of the orders, with another seed. It's only for finding keys.
+pub data Sketches { orders: Sketch, customers: Sketch, finder: Sketch }
 
 pub fn Sketches.new(tables: Tables, shape: Shape) -> Sketches {
   Sketches {
     orders: sketch_of(tables.orders, shape),
     customers: sketch_of(tables.customers, shape),
+    finder: sketch_of(tables.orders, Shape { ..shape, seed: shape.seed +% 1 }),
   }
 }
 
@@ -28,11 +30,12 @@ pub fn Sketches.track_hot_keys(
   confidence: Confidence = 0.99,
 ) -> Bool {
   var has_tracked = false
-  for hot in @orders.hot_keys(sample, confidence) {
+  for hot in @finder.hot_keys(sample, confidence) {
     count = tables.orders[hot.key]
 
-    // A key can look hot just by sharing its counters, so the exact count decides.
+    // A key can look hot just by sharing its counters, and then isn't worth tracking.
     if F64(count).abs() <= hot.estimate.interval().margin { continue }
+    @finder.track_int(hot.key, count)
     @orders.track_int(hot.key, count)
     @customers.track_int(hot.key, tables.customers[hot.key])
     has_tracked = true

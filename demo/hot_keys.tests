@@ -78,8 +78,8 @@ fn crowded_tables(
   crowding: F64,
   others_each: Size,
 ) -> Tables {
-  one_share = sketch_of(tables_with(1, 0).orders, shape).frequency_int(0, confidence).interval()
-  hot_ids = (crowding * (one_share.value / one_share.margin).powi(2)).to_int() else {
+  alone = sketch_of(tables_with(1, 0).orders, shape).frequency_int(0, confidence).interval()
+  hot_ids = (crowding * (alone.value / alone.margin).powi(2)).to_int() else {
     panic("the sketch is large enough to search")
   }
 
@@ -104,18 +104,23 @@ test "every margin holds wherever the rounds stop, with any number of rows" {
   set_time_limit(120s)
   (rows, confidence) = (each(1, 2, 3, 4, 9, 16), Confidence(each(0.5, 0.99)))
   (crowding, others_each) = each((0.7, 0), (0.95, 0), (0.9, 5))
-  tables = crowded_tables(Shape { seed: 0, rows }, confidence, crowding, others_each)
-  var misses = 0
+  shape = Shape { seed: 0, rows, buckets: 32_768 / rows }
+  tables = crowded_tables(shape, confidence, crowding, others_each)
+  var misses = 0, seeds_with_rounds = 0
   for seed in 0..100 {
-    var sketches = Sketches(tables, Shape { seed: u64(seed), rows }), has_missed = false
+    var sketches = Sketches(tables, Shape { ..shape, seed: u64(seed) }), has_missed = false
     while sketches.track_hot_keys(tables, tables.ids(), confidence) {
       if not sketches.are_all_within_margins(tables) { has_missed = true }
     }
 
-    expect not sketches.orders.tracked_keys().is_empty()
+    // Under some seeds, collisions widen the search's margin past the hot keys.
+    search_margin = sketches.finder.frequency_int(-1, confidence).interval().margin
+    expect not sketches.orders.tracked_keys().is_empty() or search_margin >= 1000.0
+    seeds_with_rounds += Int(not sketches.orders.tracked_keys().is_empty())
     expect sketches.join().interval().margin.is_finite()
     misses += Int(has_missed)
   }
 
   expect misses <= 1
+  expect seeds_with_rounds > 50
 }

@@ -155,16 +155,20 @@ test "a frequency's margin holds, for a key that makes it miss" {
   expect F64(misses) <= 2000.0 * risk
 }
 
-// These are README.md's rounds. With `confirms` off, they track whatever the estimates pick.
+// Tracks the keys that a second sketch finds. With `confirms` off, that's whatever its estimates
+// pick.
 fn track_hot_keys(
   edit sketch: Sketch,
   counts: Frequencies,
-  confidence: Confidence,
+  finder_seed: u64,
+  confidence: Confidence = 0.99,
   confirms: Bool = true,
 ) {
+  var finder = sketch_of(counts, Shape { ..sketch.shape, seed: finder_seed })
   for _ in 0..3 {
-    for hot in sketch.hot_keys(counts.keys(), confidence) {
+    for hot in finder.hot_keys(counts.keys(), confidence) {
       if not confirms or F64(counts[hot.key]).abs() > hot.estimate.interval().margin {
+        finder.track_int(hot.key, counts[hot.key])
         sketch.track_int(hot.key, counts[hot.key])
       }
     }
@@ -177,8 +181,8 @@ test "the margins still hold after rounds of finding, counting and tracking" {
   for seed in 0..100 {
     shape = Shape { seed: u64(seed), rows: 5, buckets: 512 }
     var ours = sketch_of(left, shape), theirs = sketch_of(right, shape)
-    track_hot_keys(edit ours, left, 0.99)
-    track_hot_keys(edit theirs, right, 0.99)
+    track_hot_keys(edit ours, left, finder_seed: u64(seed + 1))
+    track_hot_keys(edit theirs, right, finder_seed: u64(seed + 1))
     expect ours.tracked_keys().size >= 2
     misses[0] += is_miss(ours.join_size(theirs), exact_join(left, right))
     misses[1] += is_miss(ours.self_join_size(), exact_join(left, left))
@@ -194,7 +198,7 @@ test "the margins hold for a shrunk sketch whose hot keys were found while it wa
   var misses = [0; 3]
   for seed in 0..100 {
     var large = sketch_of(left, Shape { seed: u64(seed), rows: 5, buckets: 1024 })
-    track_hot_keys(edit large, left, 0.99)
+    track_hot_keys(edit large, left, finder_seed: u64(seed + 1))
     ours = large.shrunk_to(3, 256)
     var theirs = sketch_of(right, ours.shape)
     for each in ours.tracked_keys() {
@@ -210,12 +214,14 @@ test "the margins hold for a shrunk sketch whose hot keys were found while it wa
   expect misses.all(count => count <= 1)
 }
 
-// No key here is hot, so those that seem so have only collided. Tracking them takes out the errors
-// that raise the estimate, and leaves those that lower it. README.md warns of this.
-test "tracking keys merely for their estimates breaks a margin, and checking their counts doesn't" {
+// No key here is hot, so those that seem so have only collided. Tracking them under the same seed
+// takes out the errors that raise the estimate, and leaves those that lower it.
+test "tracking keys merely for their estimates breaks a margin, unless another seed found them" {
   counts = Map.of_pairs(List.filled_by(3500, key => (key, 10)))
-  confirms = each(false, true)
-  var sketch = sketch_of(counts, Shape { seed: u64(each(1..=3)), rows: 1, buckets: 65_536 })
-  track_hot_keys(edit sketch, counts, 0.9, confirms)
-  expect sketch.self_join_size(0.9).interval().has(exact_join(counts, counts)) == confirms
+  (seed, confirms) = (u64(each(1..=3)), each(false, true))
+  finder_seed = each(seed, seed + 1)
+  var sketch = sketch_of(counts, Shape { seed, rows: 1, buckets: 65_536 })
+  track_hot_keys(edit sketch, counts, finder_seed, 0.9, confirms)
+  expect sketch.self_join_size(0.9).interval().has(exact_join(counts, counts))
+    == (confirms or finder_seed != seed)
 }

@@ -113,6 +113,8 @@ test "setting a guest customer aside makes a useless estimate useful" {
 
   expect "{orders.join_size(customers)}" == "indistinguishable from zero (3112240 ± 6355921)"
   expect values(orders.hot_keys(ids)) == [(0, 222_262.0)]
+
+  // The guest's id is known beforehand, so tracking it needs no second sketch.
   orders.track_int(0, 222_222)
   customers.track_int(0, 1)
   join = orders.join_size(customers)
