@@ -1,5 +1,6 @@
 // Tracking keys, on the cases that were asked for and at the limits of 64 bits.
 
+import bytes
 import joinsize { Interval, Mismatch, Overflow, Shape, Sketch, TrackedKey, TrackingMismatch }
 
 const shape = Shape { seed: 2027 }
@@ -48,6 +49,43 @@ test "a wrong starting count is undone by releasing the key, or by tracking it a
   right.insert("guest", 5)
   sketch.track("guest", 1005)
   expect sketch == right
+}
+
+test "tracking a key again keeps its count, unless a frequency is given, even one of 0" {
+  var saved = sketch_of([("ann", 30)]), theirs = sketch_of([("ann", 200), ("cy", 50)])
+  saved.track("ann", 30)
+  theirs.track("ann", 200)
+  var ours = bytes.try_decode<Sketch>(bytes.encode(saved)) else panic("it was just saved")
+  ours.track("ann")
+  expect "{ours.join_size(theirs)}" == "6000 ± 0"
+  expect ours == saved
+
+  ours.track("ann", frequency: 0)
+  expect ours.tracked_keys() == [counted("ann", 0)]
+  expect "{ours.join_size(theirs)}" == "indistinguishable from zero (0 ± 97)"
+}
+
+test "with no frequency, a new key starts at 0, and a number keeps its count too" {
+  var sketch = Sketch(shape)
+  sketch.track_int(7)
+  expect sketch.tracked_keys() == [TrackedKey { key: :number(7), count: 0 }]
+  sketch.delete_int(7, 5)
+  sketch.track_int(7)
+  seven = TrackedKey { key: :number(7), count: -5 }
+  expect sketch.tracked_keys() == [seven]
+  for row in 0..9 { expect sketch.counters(row).all(counter => counter == 0) }
+  sketch.track("7")
+  expect sketch.tracked_keys() == [seven, counted("7", 0)]
+}
+
+test "tracking a key again isn't refused, even if its count couldn't go into the counters" {
+  var sketch = sketch_of([("a", most), ("b", -most)])
+  sketch.track("a")
+  sketch.insert("a", most)
+  before = copy sketch
+  expect sketch.track("a", 0) fails Overflow {}
+  expect sketch.track("a") succeeds
+  expect sketch == before
 }
 
 test "releasing a key that isn't tracked does nothing" {
