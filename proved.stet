@@ -9,7 +9,7 @@ import ./keys
 
 pub data Entry { key: AnyKey, count: Count }
 pub data Step { entry: Entry, is_deletion: Bool }
-pub type Call = step(Step) | track(AnyKey, Int) | release(AnyKey)
+pub type Call = step(Step) | track(AnyKey, Int?) | release(AnyKey)
 
 // A deletion straight after its insertion is never refused, and restores the whole sketch.
 pub fn insert_then_delete(edit sketch: Sketch, entry: Entry) {
@@ -143,10 +143,10 @@ pub fn track_then_release_all(edit tracking: Sketch, edit plain: Sketch, calls: 
   }
 }
 
-// Once a key is tracked, its count follows its own insertions and deletions, and nothing that's
-// done to another key moves it.
+// Once a key is tracked, its count follows its own insertions and deletions, and nothing else moves
+// it until it's released or given a new one.
 pub fn track_then_make_calls(edit sketch: Sketch, key: AnyKey, frequency: Int, calls: [Call]) {
-  proved require every call in calls { call is :step(_) or key_of(call) != key }
+  proved require every call in calls { call is :step(_) | :track(_, none) or key_of(call) != key }
 
   claim if succeeds {
     sketch.tracked.get(key) is some(count)
@@ -160,6 +160,15 @@ pub fn track_then_make_calls(edit sketch: Sketch, key: AnyKey, frequency: Int, c
 
     make_call(edit sketch, call)
   }
+}
+
+// With no frequency, tracking a key that's already tracked is never refused, and changes nothing.
+pub fn track_again(edit sketch: Sketch, key: AnyKey) {
+  proved require sketch.tracked.has(key)
+
+  claim succeeds and identical(sketch, old sketch)
+
+  track_without_frequency(edit sketch, key)
 }
 
 // Shrinking gives the sketch that the same calls would have made at the smaller size, and isn't
@@ -318,7 +327,8 @@ fn make_call(edit sketch: Sketch, call: Call) {
         and if before.tracked.has(named) {
           count_in(sketch.tracked, named) == count_in(before.tracked, named) + change(step)
         }
-      :track(_, frequency) => sketch.tracked.get(named) == frequency
+      :track(_, some(frequency)) => sketch.tracked.get(named) == frequency
+      :track(_, none) => sketch.tracked.get(named) == count_in(before.tracked, named)
       :release(_) => not sketch.tracked.has(named)
     }
   }
@@ -344,8 +354,9 @@ fn make_call(edit sketch: Sketch, call: Call) {
   spec start = sketch
   match call {
     :step(step) => take_step(edit sketch, step)
-    :track(:bytes(key), frequency) => sketch.track(key, frequency)
-    :track(:number(key), frequency) => sketch.track_int(key, frequency)
+    :track(key, none) => track_without_frequency(edit sketch, key)
+    :track(:bytes(key), some(frequency)) => sketch.track(key, frequency)
+    :track(:number(key), some(frequency)) => sketch.track_int(key, frequency)
     :release(:bytes(key)) => sketch.release(key)
     :release(:number(key)) => sketch.release_int(key)
   }
@@ -491,6 +502,14 @@ fn delete(edit sketch: Sketch, entry: Entry) {
   }
 }
 
+// It leaves the argument out, so that the laws cover its default.
+fn track_without_frequency(edit sketch: Sketch, key: AnyKey) {
+  match key {
+    :bytes(text) => sketch.track(text)
+    :number(number) => sketch.track_int(number)
+  }
+}
+
 // Whether each counter and count has gained what was inserted into it, and lost what was deleted.
 spec fn differs_by(start: Sketch, now: Sketch, steps: [Step]) -> Bool {
   now.shape == start.shape
@@ -621,7 +640,8 @@ spec fn effect_of_copies(sketch: Sketch, at: Int, bucket: Int, key: AnyKey, copi
 spec fn copies_to_counters(tracked: Counts, call: Call) -> Int {
   match call {
     :step(step) => if tracked.has(step.entry.key) { 0 } else { change(step) }
-    :track(key, frequency) => count_in(tracked, key) - frequency
+    :track(_, none) => 0
+    :track(key, some(frequency)) => count_in(tracked, key) - frequency
     :release(key) => count_in(tracked, key)
   }
 }

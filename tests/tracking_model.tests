@@ -6,7 +6,7 @@ import joinsize { AnyKey, CannotShrink, Overflow, Shape, Sketch, TrackingMismatc
 
 // With so few keys and buckets, steps often meet. They're in the order that they'd be listed.
 type Name = seven | eight | seven_as_text
-type Step = insert(Name, Amount) | delete(Name, Amount) | track(Name, Int) | release(Name)
+type Step = insert(Name, Amount) | delete(Name, Amount) | track(Name, Int?) | release(Name)
 type Amount = Int where it >= 0
 
 const keys: List<AnyKey> = [:number(7), :number(8), :bytes(['7'])]
@@ -18,11 +18,13 @@ fn take_step(edit sketch: Sketch, step: Step) fails Overflow {
   match step {
     :insert(:seven_as_text, count) => sketch.insert("7", count)
     :delete(:seven_as_text, count) => sketch.delete("7", count)
-    :track(:seven_as_text, frequency) => sketch.track("7", frequency)
+    :track(:seven_as_text, none) => sketch.track("7")
+    :track(:seven_as_text, some(frequency)) => sketch.track("7", frequency)
     :release(:seven_as_text) => sketch.release("7")
     :insert(name, count) => sketch.insert_int(7 + Int(name), count)
     :delete(name, count) => sketch.delete_int(7 + Int(name), count)
-    :track(name, frequency) => sketch.track_int(7 + Int(name), frequency)
+    :track(name, none) => sketch.track_int(7 + Int(name))
+    :track(name, some(frequency)) => sketch.track_int(7 + Int(name), frequency)
     :release(name) => sketch.release_int(7 + Int(name))
   }
 }
@@ -31,7 +33,8 @@ fn Model.after(take self, step: Step) -> Model {
   match step {
     :insert(name, count) => @add(Int(name), count)
     :delete(name, count) => @add(Int(name), -count)
-    :track(name, frequency) => @counts[Int(name)] = i128(frequency)
+    :track(name, none) => if @counts[Int(name)] is none { @counts[Int(name)] = 0 }
+    :track(name, some(frequency)) => @counts[Int(name)] = i128(frequency)
     :release(name) => @counts[Int(name)] = none
   }
 
@@ -169,7 +172,7 @@ fn with_small_counts(steps: [Step]) -> List<Step> {
   steps.map(step => match step {
     :insert(name, count) => Step.insert(name, count % 1000)
     :delete(name, count) => :delete(name, count % 1000)
-    :track(name, frequency) => :track(name, frequency % 1000)
+    :track(name, frequency) => :track(name, frequency.map(count => count % 1000))
     :release(name) => :release(name)
   })
 }
