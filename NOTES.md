@@ -28,6 +28,7 @@
    key ever moves it, even one with the same hash.
 9. Shrinking never changes the sketch that I started from, whether or not it's refused.
 10. A shrunk sketch has the same seed and total, and the same tracked keys with the same counts.
+11. Tracking never replaces a tracked key's count unless I give it a new one.
 
 ## Other rules that a user would notice
 - A key that was never inserted can be deleted, and its frequency is then negative.

@@ -36,7 +36,7 @@ demo/main.stet is a longer example, which `stet run demo/main.stet` builds and r
 | `Shape.for_margin(seed, 0.02)` | Chooses the buckets for a margin of 2% (see below), or any other above 0 and up to 1. It returns none if there would be over 2^32 | |
 | `insert(key, count)`, `delete(key, count)` | Adds or removes copies of a key that's text or bytes. The count is 1 by default, and can't be negative | `Overflow` |
 | `insert_int`, `delete_int` | The same for an Int. The keys 42 and "42" are different | `Overflow` |
-| `track(key, frequency)`, `track_int` | Counts a key exactly from now on, and takes its frequency so far out of the counters. That's 0 by default, and may be negative. Tracking it again replaces its count | `Overflow` |
+| `track(key, frequency)`, `track_int` | Counts a key exactly from now on, and takes its frequency so far out of the counters. That may be negative. A frequency replaces a tracked key's count, even if it's 0. With none, an untracked key starts at 0, and a tracked key is left as it is | `Overflow` |
 | `release(key)`, `release_int` | Puts a tracked key's count back into the counters. It does nothing to any other key | `Overflow` |
 | `tracked_keys()` | Lists each tracked `key`, as `:number(n)` or `:bytes(list)`, with its `count`. Numbers come first, and each kind is in ascending order | |
 | `frequency(key)`, `frequency_int` | Estimates one key's frequency. A tracked key's is its count, with a margin of 0 | |
@@ -213,6 +213,8 @@ show that an estimate is close to the truth, or that it's printed correctly.
   for a tracked key, just that key's count.
 - Tracking or releasing a key moves its counters by the change in its count, and leaves the total
   alone. A merge adds the matching counters, counts and totals.
+- With no frequency, tracking is never refused. It starts an untracked key at 0, and changes nothing
+  if the key is already tracked.
 - A change is refused as an overflow exactly when a counter, a count or the total wouldn't fit in 64
   bits. A refused change leaves the sketch as it was.
 - Starting from an empty sketch, no insertion or deletion is refused while all their counts add up to
@@ -230,7 +232,7 @@ show that an estimate is close to the truth, or that it's printed correctly.
   or released in between.
 - The same insertions and deletions give the same sketch in any order.
 - A tracked key's count is its starting count plus its insertions, less its deletions, until it's
-  released, tracked again or merged. Nothing that's done to another key moves it.
+  released, given a new count or merged. Nothing that's done to another key moves it.
 - Releasing every tracked key leaves the sketch that you'd have had without tracking, whatever counts
   you gave. With merges along the way, that's only tested.
 - After any insertions, deletions, tracking and releasing, shrinking gives the very sketch that those

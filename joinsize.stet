@@ -222,18 +222,19 @@ fn Sketch.update_counters(edit self, key: Fingerprint, change: Change) fails Ove
 
 // Starts to count a key that's text or bytes exactly, outside the counters. `frequency` is its
 // frequency so far, and that many copies leave the counters. It's taken on trust, and a wrong one
-// gives wrong answers until the key is released or tracked again, which replaces its count.
+// gives wrong answers until the key is released or given another, which replaces its count. With no
+// frequency, an untracked key starts at 0, and nothing changes for one that's already tracked.
 //
 // The margins hold if the key was chosen without reading any sketch that has this one's seed.
-pub fn Sketch.track(edit self, key: [u8], frequency: Int = 0) fails Overflow {
-  claim @is_recounted_from(old self, :bytes(key), frequency, succeeds)
+pub fn Sketch.track(edit self, key: [u8], frequency: Int? = none) fails Overflow {
+  claim @is_tracking_from(old self, :bytes(key), frequency, succeeds)
 
   @track_key(:bytes(key), frequency)
 }
 
 // Tracks a key that's a number, as `track` does one that's text.
-pub fn Sketch.track_int(edit self, key: Int, frequency: Int = 0) fails Overflow {
-  claim @is_recounted_from(old self, :number(key), frequency, succeeds)
+pub fn Sketch.track_int(edit self, key: Int, frequency: Int? = none) fails Overflow {
+  claim @is_tracking_from(old self, :number(key), frequency, succeeds)
 
   @track_key(:number(key), frequency)
 }
@@ -253,12 +254,14 @@ pub fn Sketch.release_int(edit self, key: Int) fails Overflow {
   @release_key(:number(key))
 }
 
-fn Sketch.track_key(edit self, take key: AnyKey, frequency: Int) fails Overflow {
-  claim @is_recounted_from(old self, old key, frequency, succeeds)
+fn Sketch.track_key(edit self, take key: AnyKey, frequency: Int?) fails Overflow {
+  claim @is_tracking_from(old self, old key, frequency, succeeds)
 
-  change = i128(@tracked.get(key) else 0) - frequency
+  if frequency is none and @tracked.has(key) { return }
+  count = frequency else 0
+  change = i128(@tracked.get(key) else 0) - count
   if not counters.add_key_wide(edit @rows, key.fingerprint(@key_hash), change) { fail Overflow {} }
-  @tracked[key] = frequency
+  @tracked[key] = count
 }
 
 fn Sketch.release_key(edit self, key: AnyKey) fails Overflow {
@@ -669,6 +672,21 @@ spec fn Sketch.is_moved_from(self, before: Sketch, key: AnyKey, change: Int) -> 
       some(was) => @tracked.get(key) is some(now) and now == was + change
       none => not @tracked.has(key)
     }
+}
+
+// A tracked key's count is only replaced by a frequency that was given.
+spec fn Sketch.is_tracking_from(
+  self,
+  before: Sketch,
+  key: AnyKey,
+  frequency: Int?,
+  is_accepted: Bool,
+) -> Bool {
+  match (frequency, before.tracked.get(key)) {
+    (some(given), _) => @is_recounted_from(before, key, given, is_accepted)
+    (none, none) => is_accepted and @is_recounted_from(before, key, 0, is_accepted)
+    (none, some(_)) => is_accepted and identical(self, before)
+  }
 }
 
 // Tracking gives a key a new count, and releasing gives it none. The counters take the difference.
