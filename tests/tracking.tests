@@ -219,6 +219,27 @@ test "the exact part and the rest are rounded together" {
   expect ours.join_size(theirs).interval().value == F64((1 << 53) + 2)
 }
 
+test "an exact skew or distance prints all its digits" {
+  var ours = sketch_of([("ann", 2), ("bo", 1)], ["ann", "bo"])
+  theirs = sketch_of([("ann", 1)], ["ann", "bo"])
+  expect ours.skew() is some(skew) and "{skew}" == "1.6666666666666667 ± 0"
+  expect "{ours.distance(theirs)}" == "1.4142135623730951 ± 0"
+  expect "{ours.join_size(theirs)}" == "2 ± 0"
+  expect "{ours.distance(ours)}" == "indistinguishable from zero (0 ± 0)"
+  ours.insert("ann")
+  expect ours.skew() is some(higher) and "{higher}" == "2.5 ± 0"
+}
+
+test "an exact skew just above 1 doesn't read as if no key repeats" {
+  (key_count, repeats, printed) =
+    each((100, 16, "1.2758620689655173 ± 0"), (99_999, 1, "1.00002 ± 0"))
+  var sketch = Sketch(shape)
+  for key in 0..key_count { sketch.track_int(key) }
+  for key in 0..key_count { sketch.insert_int(key) }
+  for key in 0..repeats { sketch.insert_int(key) }
+  expect sketch.skew() is some(skew) and "{skew}" == printed
+}
+
 test "in a sketch that's too small, only a tracked key's frequency has a finite margin" {
   var sketch = Sketch(Shape { seed: 1, rows: 1, buckets: 1 })
   sketch.track_int(7)
