@@ -29,6 +29,7 @@
 9. Shrinking never changes the sketch that I started from, whether or not it's refused.
 10. A shrunk sketch has the same seed and total, and the same tracked keys with the same counts.
 11. Tracking never replaces a tracked key's count unless I give it a new one.
+12. An estimate that prints with "± 0" prints a number that reads back as exactly its value.
 
 ## Other rules that a user would notice
 - A key that was never inserted can be deleted, and its frequency is then negative.
@@ -40,6 +41,8 @@
   that keeps ("ab", "c") apart from ("a", "bc").
 - An estimate isn't clamped, so a join's value or an interval's low end can be negative even if
   nothing was deleted.
+- With a margin of 0, a value that isn't whole prints as the shortest plain decimal that reads back as
+  the same float, with no exponent. A whole value prints all its digits, however large it is.
 - With an even number of rows, the median is halfway between the middle two.
 - `Shape.for_margin` gives the same shape in every release, so that a program which calls it on each
   run can still compare with its saved sketches. Where some number of buckets meets the margin

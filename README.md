@@ -52,7 +52,9 @@ demo/main.stet is a longer example, which `stet run demo/main.stet` builds and r
 
 An estimate is `:about(interval)`, or `:indistinguishable_from_zero(interval)` if it's no further
 from zero than its margin. An interval has a `value` and a `margin`, which are floats, and the methods
-`low()`, `high()` and `has(x)`. `estimate.interval()` returns it whatever the label.
+`low()`, `high()` and `has(x)`. `estimate.interval()` returns it whatever the label. An estimate
+prints rounded to suit its margin. With a margin of 0, it prints a plain decimal that reads back as
+exactly its value, as in "1.6666666666666667 ± 0".
 
 With the default shape, an insertion took 60 to 110 ns and a join's estimate about 0.1 ms, on one core
 of a Xeon server. With 10,000 keys tracked, an insertion took 1.2 to 1.8 times as long. Searching a

@@ -33,6 +33,9 @@ pub Interval is Shown {
   fn text(self) -> Text {
     if not @margin.is_finite() { return "{@value.to_fixed(0)} ± infinity" }
 
+    // A margin of 0 wouldn't cover any rounding. A whole value loses nothing below.
+    if @margin == 0.0 and @value != @value.trunc() { return "{@value.without_exponent()} ± 0" }
+
     // This shows at least two digits of the margin.
     places = if @margin > 0.0 { (1.0 - @margin.log10().floor()).to_int_clamped(0, 100) } else { 0 }
     "{@value.to_fixed(places)} ± {@margin.to_fixed(places)}"
