@@ -1,4 +1,6 @@
 # Reviews
+Each review describes the commit that it names. Both bugs below have since been fixed, and so has the
+count that was lost by leaving out `track`'s frequency. The owner has settled the other gaps.
 
 ## 2027-01-07, a second review after "Shrink a sketch" (8500031)
 One new bug was found. The code hasn't changed since the review below, so its bug is still open too.

@@ -33,7 +33,8 @@ pub Interval is Shown {
   fn text(self) -> Text {
     if not @margin.is_finite() { return "{@value.to_fixed(0)} ± infinity" }
 
-    // A margin of 0 wouldn't cover any rounding. A whole value loses nothing below.
+    // A margin of 0 wouldn't cover any rounding. A whole value is left to `to_fixed`, which prints
+    // all of a large one's digits, where this would end it in zeros.
     if @margin == 0.0 and @value != @value.trunc() { return "{@value.without_exponent()} ± 0" }
 
     // This shows at least two digits of the margin.
