@@ -70,8 +70,9 @@ seed.** A sketch can't tell how its keys were chosen, so that's up to you.
 
 So find the hot keys in a second sketch of the table, with another seed. Count them in the real tables,
 and track each one in that sketch and in both that are joined. That narrows the second sketch's margins
-too, so the next round can find smaller keys. The estimates are good after every round, wherever you
-stop, and with any number of rows.
+too, so the next round can find smaller keys. Each round's estimates are good, with any number of rows.
+The confidence is for each estimate alone, so if you read several rounds' estimates to choose among
+them, you take each one's risk, which is at most 3% for three rounds at 99%.
 
 ```stet
 import local/joinsize { Confidence, Shape, Sketch }
