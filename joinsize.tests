@@ -1,4 +1,4 @@
-const most = Int.max_value()
+import ./tests/helpers { most, sketch_of }
 
 // It's small, so that keys often share a bucket.
 fn tiny(seed: u64) -> Sketch { Sketch(Shape { seed, rows: 4, buckets: 3 }) }
@@ -113,15 +113,6 @@ test "an overflow in any row leaves all the rows as they were" {
   }
 
   expect first_full_rows.size == 4
-}
-
-fn sketch_of(frequencies: [(Str, Int)], seed: u64 = 1) -> Sketch {
-  var sketch = Sketch(Shape { seed })
-  for (key, count) in frequencies {
-    if count >= 0 { sketch.insert(key, count) } else { sketch.delete(key, -count) }
-  }
-
-  sketch
 }
 
 test "a few keys give exact sizes" {

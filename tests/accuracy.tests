@@ -1,6 +1,7 @@
 // Compares the estimates with exact answers, which come from counting every key in a Map.
 
 import joinsize { Confidence, Estimate, Shape, Sketch }
+import ./helpers { sketch_of, sketch_of_ints }
 
 type Frequencies = Map<Int, Int>
 type Stream = unique_keys | other_keys | strided | zipf | two_heavy_keys | mixed_signs
@@ -28,19 +29,13 @@ fn exact_distance(left: Frequencies, right: Frequencies) -> F64 {
   F64(differences.values().sum(difference => difference * difference)).sqrt()
 }
 
-fn sketch_of(counts: Frequencies, shape: Shape, as_text: Bool = false) -> Sketch {
-  var sketch = Sketch(shape)
-  for key, count in counts {
-    if as_text {
-      sketch.insert("key {key}", max(count, 0))
-      sketch.delete("key {key}", max(-count, 0))
-    } else {
-      sketch.insert_int(key, max(count, 0))
-      sketch.delete_int(key, max(-count, 0))
-    }
+// With `as_text`, each number stands for a key that's text.
+fn sketch_from(counts: Frequencies, shape: Shape, as_text: Bool = false) -> Sketch {
+  if as_text {
+    return sketch_of(counts.map((key, count) => ("key {key}", count)), shape: shape)
   }
 
-  sketch
+  sketch_of_ints(counts.map((key, count) => (key, count)), shape: shape)
 }
 
 fn is_miss(estimate: Estimate, truth: F64) -> Int { Int(not estimate.interval().has(truth)) }
@@ -52,7 +47,7 @@ test "a margin with 99% confidence misses at most one time in 100" {
   for seed in 0..100 {
     shape = Shape { seed: u64(seed), rows: 5, buckets: 256 }
     as_text = seed % 2 == 0
-    (ours, theirs) = (sketch_of(left, shape, as_text), sketch_of(right, shape, as_text))
+    (ours, theirs) = (sketch_from(left, shape, as_text), sketch_from(right, shape, as_text))
     join = ours.join_size(theirs)
     expect join.interval().margin.is_finite()
     join_misses += is_miss(join, exact_join(left, right))
@@ -70,7 +65,7 @@ test "one row is unbiased, and has the variance that the margins assume" {
   counts = frequencies(each(Stream.unique_keys, :strided))
   as_text = each(false, true)
   errors = List.filled_by(1000, seed => {
-    sketch = sketch_of(counts, Shape { seed: u64(seed), rows: 1, buckets: 64 }, as_text)
+    sketch = sketch_from(counts, Shape { seed: u64(seed), rows: 1, buckets: 64 }, as_text)
     sketch.self_join_size().interval().value - 300.0
   })
 
@@ -83,7 +78,7 @@ test "one row is unbiased, and has the variance that the margins assume" {
 test "the median outvotes a row in which heavy keys collide" {
   counts = frequencies(:two_heavy_keys)
   count_wild = [1, 7].map(rows => List.filled_by(400, seed => seed).count(seed => {
-    sketch = sketch_of(counts, Shape { seed: u64(seed), rows, buckets: 64 })
+    sketch = sketch_from(counts, Shape { seed: u64(seed), rows, buckets: 64 })
     not (sketch.self_join_size().interval().value / exact_join(counts, counts)).is_near(1.0, 0.01)
   }))
 
@@ -164,7 +159,7 @@ fn track_hot_keys(
   confidence: Confidence = 0.99,
   confirms: Bool = true,
 ) {
-  var finder = sketch_of(counts, Shape { ..sketch.shape, seed: finder_seed })
+  var finder = sketch_from(counts, Shape { ..sketch.shape, seed: finder_seed })
   for _ in 0..3 {
     for hot in finder.hot_keys(counts.keys(), confidence) {
       if not confirms or F64(counts[hot.key]).abs() > hot.estimate.interval().margin {
@@ -180,7 +175,7 @@ test "the margins still hold after rounds of finding, counting and tracking" {
   var misses = [0; 4]
   for seed in 0..100 {
     shape = Shape { seed: u64(seed), rows: 5, buckets: 512 }
-    var ours = sketch_of(left, shape), theirs = sketch_of(right, shape)
+    var ours = sketch_from(left, shape), theirs = sketch_from(right, shape)
     track_hot_keys(edit ours, left, finder_seed: u64(seed + 1))
     track_hot_keys(edit theirs, right, finder_seed: u64(seed + 1))
     expect ours.tracked_keys().size >= 2
@@ -197,10 +192,10 @@ test "the margins hold for a shrunk sketch whose hot keys were found while it wa
   (left, right) = (frequencies(each(Stream.zipf, :two_heavy_keys)), frequencies(:zipf))
   var misses = [0; 3]
   for seed in 0..100 {
-    var large = sketch_of(left, Shape { seed: u64(seed), rows: 5, buckets: 1024 })
+    var large = sketch_from(left, Shape { seed: u64(seed), rows: 5, buckets: 1024 })
     track_hot_keys(edit large, left, finder_seed: u64(seed + 1))
     ours = large.shrunk_to(3, 256)
-    var theirs = sketch_of(right, ours.shape)
+    var theirs = sketch_from(right, ours.shape)
     for each in ours.tracked_keys() {
       if each.key is :number(key) { theirs.track_int(key, right[key]) }
     }
@@ -220,7 +215,7 @@ test "tracking keys merely for their estimates breaks a margin, unless another s
   counts = Map.of_pairs(List.filled_by(3500, key => (key, 10)))
   (seed, confirms) = (u64(each(1..=3)), each(false, true))
   finder_seed = each(seed, seed + 1)
-  var sketch = sketch_of(counts, Shape { seed, rows: 1, buckets: 65_536 })
+  var sketch = sketch_from(counts, Shape { seed, rows: 1, buckets: 65_536 })
   track_hot_keys(edit sketch, counts, finder_seed, 0.9, confirms)
   expect sketch.self_join_size(0.9).interval().has(exact_join(counts, counts))
     == (confirms or finder_seed != seed)

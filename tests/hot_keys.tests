@@ -1,16 +1,11 @@
 // Asking for one key's frequency, and finding the hot keys among some candidates.
 
 import joinsize { HotKey, Interval, Shape, Sketch }
-
-const shape = Shape { seed: 2027 }
+import ./helpers { customer_count, guest_id, shop_customers, shop_orders, sketch_of, usual_shape }
 
 fn letters() -> Sketch {
-  var sketch = Sketch(shape)
-  sketch.insert("a", 500)
-  sketch.insert("d", 500)
-  sketch.insert("c", 3)
+  var sketch = sketch_of([("a", 500), ("d", 500), ("c", 3), ("b", -900)])
   sketch.insert_int(7, 600)
-  sketch.delete("b", 900)
   sketch
 }
 
@@ -54,7 +49,7 @@ test "hot keys come once each, the largest first, and ties in the order given" {
 }
 
 test "many ties keep their order, whatever their signs" {
-  var sketch = Sketch(shape)
+  var sketch = Sketch(usual_shape)
   candidates = List.filled_by(100, at => at * 37 % 100)
   for key in candidates {
     if key % 3 == 0 { sketch.delete_int(key, 10) } else { sketch.insert_int(key, 10) }
@@ -104,19 +99,14 @@ test "a tracked key isn't found again, even if a wrong count left copies in the 
 }
 
 test "setting a guest customer aside makes a useless estimate useful" {
-  var customers = Sketch(shape), orders = Sketch(shape)
-  ids = List.filled_by(200_000, id => id)
-  for id in ids {
-    customers.insert_int(id)
-    orders.insert_int(id, if id == 0 { 222_222 } else { 10 })
-  }
-
+  var customers = shop_customers(), orders = shop_orders()
+  ids = List.filled_by(customer_count, id => id)
   expect "{orders.join_size(customers)}" == "indistinguishable from zero (3112240 ± 6355921)"
-  expect values(orders.hot_keys(ids)) == [(0, 222_262.0)]
+  expect values(orders.hot_keys(ids)) == [(guest_id, 222_262.0)]
 
   // The guest's id is known beforehand, so tracking it needs no second sketch.
-  orders.track_int(0, 222_222)
-  customers.track_int(0, 1)
+  orders.track_int(guest_id, 222_222)
+  customers.track_int(guest_id, 1)
   join = orders.join_size(customers)
   expect "{join}" == "2193632 ± 126942" and join.interval().has(2_222_212.0)
 }

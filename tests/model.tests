@@ -1,9 +1,10 @@
-// Compares every estimate with a slow, plain model of the brief. The model shares no code with the
-// package, and reads nothing from a sketch but its shape, total and counters.
+// Compares every estimate with a slow, plain model, which takes the median of the rows' sums. It
+// shares no code with the package, and reads nothing from a sketch but its shape, total and
+// counters.
 
-import bytes
-import joinsize { Confidence, Estimate, Saved, Shape, Sketch }
+import joinsize { Confidence, Estimate, Shape, Sketch }
 import random
+import ./helpers { sketch_with_counters }
 
 // Rows of random counters disagree with each other, so only the true median gives the right answer.
 // They're small enough for the sums to be exact.
@@ -13,12 +14,7 @@ fn random_sketch(edit rng: random.Rng, shape: Shape) -> Sketch {
     List.filled_by(shape.buckets, _ => rng.below(2 * limit + 1) - limit)
   })
 
-  sketch_with(shape, 1 + rng.below(1000), counters)
-}
-
-fn sketch_with(shape: Shape, total: Int, counters: List<List<Int>>) -> Sketch {
-  saved = Saved { shape, total, counters }
-  bytes.try_decode<Sketch>(bytes.encode(saved)) else panic("the counters fit the shape")
+  sketch_with_counters(counters, total: 1 + rng.below(1000), seed: shape.seed)
 }
 
 fn median_of_rows(left: Sketch, right: Sketch, term: fn(Int, Int) -> Int) -> F64 {
@@ -132,9 +128,8 @@ test "any counters give numbers, and a label that says whether zero is in reach"
   total: Int,
   confidence: Confidence,
 ) {
-  shape = Shape { seed: 1, rows: 2, buckets: 20 }
-  left = sketch_with(shape, total, ours.map(row => copy row[..]))
-  right = sketch_with(shape, 0, theirs.map(row => copy row[..]))
+  left = sketch_with_counters(ours.map(row => copy row[..]), total, seed: 1)
+  right = sketch_with_counters(theirs.map(row => copy row[..]), seed: 1)
   var all: List<Estimate> = [
     left.join_size(right, confidence),
     left.self_join_size(confidence),

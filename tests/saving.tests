@@ -1,29 +1,34 @@
+// Saving and loading, and the bytes and counters that must be the same in every release.
+
 import bytes
 import codec
 import joinsize { Saved, Shape, Sketch, TrackedKey }
+import ./helpers { least, load, most, saved_and_loaded }
 
 test "a saved sketch loads, and carries on as the original would" (seed: u64, keys: List<Text>) {
   var sketch = Sketch(Shape { seed, rows: 3, buckets: 5 })
   for key in keys { sketch.insert(key) }
 
-  var loaded = bytes.try_decode<Sketch>(bytes.encode(sketch)) else panic("it was just written")
+  var loaded = saved_and_loaded(sketch)
   expect loaded == sketch
   for key in keys { loaded.delete(key) }
   expect loaded == Sketch(sketch.shape)
 }
 
-fn load(shape: Shape, counters: List<List<Int>>) -> Sketch? {
-  bytes.try_decode<Sketch>(bytes.encode(Saved { shape, total: 0, counters }))
-}
-
 test "counters that don't fit their shape are refused" {
-  shape = Shape { seed: 1, rows: 2, buckets: 2 }
-  expect load(shape, [[1, -1], [Int.min_value(), Int.max_value()]]) is not none
-  expect load(shape, [[1, -1]]) is none
-  expect load(shape, [[1, -1], [0]]) is none
-  expect load(shape, [[1, -1], [0, 0], [0, 0]]) is none
-  expect load(shape, [[1, -1], [0, 0, 0]]) is none
-  expect load(Shape { seed: 1, rows: 1 << 32, buckets: 1 << 32 }, []) is none
+  saved = Saved {
+    shape: Shape { seed: 1, rows: 2, buckets: 2 },
+    total: 0,
+    counters: [[1, -1], [least, most]],
+  }
+
+  expect load(saved) is not none
+  expect load(Saved { ..saved, counters: [[1, -1]] }) is none
+  expect load(Saved { ..saved, counters: [[1, -1], [0]] }) is none
+  expect load(Saved { ..saved, counters: [[1, -1], [0, 0], [0, 0]] }) is none
+  expect load(Saved { ..saved, counters: [[1, -1], [0, 0, 0]] }) is none
+  largest = Shape { seed: 1, rows: 1 << 32, buckets: 1 << 32 }
+  expect load(Saved { ..saved, shape: largest, counters: [] }) is none
 }
 
 test "a sketch that's cut short is refused" {
@@ -97,7 +102,7 @@ test "tracked keys are saved, and the order that they were tracked in isn't" {
   }
 
   expect first == second and bytes.encode(first) == bytes.encode(second)
-  loaded = bytes.try_decode<Sketch>(bytes.encode(second)) else panic("it was just written")
+  loaded = saved_and_loaded(second)
   expect loaded == first
   expect loaded.tracked_keys() == [
     TrackedKey { key: :number(42), count: 3 },
@@ -122,6 +127,5 @@ test "a saved sketch that tracks a key twice is refused" {
     TrackedKey { key: :number(7), count: 1 },
     TrackedKey { key: :number(second_key), count: 2 },
   ]
-  saved = bytes.encode(Saved { shape, total: 0, counters: [[0]], tracked })
-  expect (bytes.try_decode<Sketch>(saved) is none) == (second_key == 7)
+  expect (load(Saved { shape, total: 0, counters: [[0]], tracked }) is none) == (second_key == 7)
 }

@@ -1,21 +1,14 @@
-import bytes
-import joinsize { CannotShrink, Dimension, Mismatch, Shape, Sketch, TrackedKey }
-
-const most = Int.max_value()
-const least = Int.min_value()
+import joinsize { CannotShrink, Dimension, Mismatch, Shape, TrackedKey }
+import ./helpers {
+  guest_id, least, most, saved_and_loaded, shop_customers, shop_orders, sketch_of,
+  sketch_with_counters,
+}
 
 fn shape_of(rows: Dimension, buckets: Dimension) -> Shape { Shape { seed: 2027, rows, buckets } }
 
-fn sketch_of(shape: Shape, counts: [(Str, Int)], tracked: [Str] = []) -> Sketch {
-  var sketch = Sketch(shape)
-  for key in tracked { sketch.track(key) }
-  for (key, count) in counts { sketch.insert(key, count) }
-  sketch
-}
-
 test "a large sketch joins a smaller one once it's shrunk, and not before" {
-  orders = sketch_of(shape_of(9, 65_536), [("ann", 30)])
-  visits = sketch_of(shape_of(9, 4096), [("ann", 200), ("cy", 50)])
+  orders = sketch_of([("ann", 30)], shape: shape_of(9, 65_536))
+  visits = sketch_of([("ann", 200), ("cy", 50)])
   before = copy orders
   expect "{orders.shrunk_to(9, 4096).join_size(visits)}" == "6000 ± 398"
   expect orders.shape == shape_of(9, 65_536) and orders == before
@@ -23,16 +16,15 @@ test "a large sketch joins a smaller one once it's shrunk, and not before" {
 }
 
 test "a shrunk sketch keeps its total and its tracked keys, and has its new size's margins" {
-  shape = shape_of(9, 4096)
-  orders = sketch_of(shape, [("guest", 1000), ("ann", 30)], ["guest"]).shrunk_to(5, 1024)
-  visits = sketch_of(shape, [("guest", 2), ("ann", 200), ("cy", 50)], ["guest"]).shrunk_to(5, 1024)
+  orders = sketch_of([("guest", 1000), ("ann", 30)], ["guest"]).shrunk_to(5, 1024)
+  visits = sketch_of([("guest", 2), ("ann", 200), ("cy", 50)], ["guest"]).shrunk_to(5, 1024)
   expect "{orders.join_size(visits)}" == "8000 ± 1220"
   expect orders.total == 1030
   expect orders.tracked_keys() == [TrackedKey { key: :bytes("guest".bytes), count: 1000 }]
 }
 
 test "shrinking keeps the first rows, and adds neighboring counters" {
-  var sketch = sketch_of(shape_of(3, 6), [("a", 1), ("b", 10), ("c", 100)])
+  var sketch = sketch_of([("a", 1), ("b", 10), ("c", 100)], shape: shape_of(3, 6))
   sketch.insert_int(7, 1000)
   sketch.delete("d", 10_000)
   small = sketch.shrunk_to(2, 3)
@@ -42,15 +34,15 @@ test "shrinking keeps the first rows, and adds neighboring counters" {
 }
 
 test "a shrunk sketch can be changed, merged and saved" {
-  var sketch = sketch_of(shape_of(9, 8192), [("ann", 30)]).shrunk_to(9, 4096)
+  var sketch = sketch_of([("ann", 30)], shape: shape_of(9, 8192)).shrunk_to(9, 4096)
   sketch.delete("ann", 10)
-  sketch.merge(sketch_of(shape_of(9, 4096), [("ann", 5), ("bo", 7)]))
+  sketch.merge(sketch_of([("ann", 5), ("bo", 7)]))
   expect sketch.total == 32 and "{sketch.self_join_size()}" == "674 ± 38"
-  expect bytes.try_decode<Sketch>(bytes.encode(sketch)) == sketch
+  expect saved_and_loaded(sketch) == sketch
 }
 
 test "a sketch shrinks to its own size, but not to more rows or buckets" {
-  sketch = sketch_of(shape_of(9, 4096), [("ann", 30)])
+  sketch = sketch_of([("ann", 30)])
   before = copy sketch
   expect sketch.shrunk_to(9, 4096) == sketch
   (rows, buckets) = each((10, 4096), (9, 8192), (3, 8192), (10, 1000), (1 << 32, 1 << 32))
@@ -61,14 +53,8 @@ test "a sketch shrinks to its own size, but not to more rows or buckets" {
 }
 
 test "two large tables join before and after they're shrunk" {
-  var customers = Sketch(shape_of(11, 12_288))
-  customers.track_int(0)
-  var orders = copy customers
-  for id in 0..200_000 {
-    customers.insert_int(id)
-    orders.insert_int(id, if id == 0 { 222_222 } else { 10 })
-  }
-
+  large = shape_of(11, 12_288)
+  (customers, orders) = (shop_customers([guest_id], large), shop_orders([guest_id], large))
   expect "{orders.join_size(customers)}" == "2206232 ± 66089"
   join = orders.shrunk_to(9, 4096).join_size(customers.shrunk_to(9, 4096))
   expect "{join}" == "2193632 ± 126942" and join.interval().has(2_222_212.0)
@@ -76,7 +62,7 @@ test "two large tables join before and after they're shrunk" {
 
 // Even counters that are all zero may hide keys that cancel, and that a new bucket would part.
 test "buckets that don't divide the sketch's are refused, whatever it holds" {
-  sketch = sketch_of(shape_of(9, 38_991), [("ann", each(0, 30))])
+  sketch = sketch_of([("ann", each(0, 30))], shape: shape_of(9, 38_991))
   buckets = each(2, 4096, 38_990)
   expect sketch.shrunk_to(5, buckets) fails CannotShrink { ours, wanted, reason: :not_a_divisor }
     and ours == shape_of(9, 38_991)
@@ -85,18 +71,13 @@ test "buckets that don't divide the sketch's are refused, whatever it holds" {
 
 test "a shape that's chosen for a margin shrinks to the default once it's rounded up" {
   fine = Shape.for_margin(2027, 0.02) else panic("2% is within reach")
-  orders = sketch_of(Shape { ..fine, buckets: fine.buckets.round_up(4096) }, [("ann", 30)])
+  orders = sketch_of([("ann", 30)], shape: Shape { ..fine, buckets: fine.buckets.round_up(4096) })
   expect fine.buckets == 38_991 and orders.shape.buckets == 40_960
-  expect orders.shrunk_to(9, 4096) == sketch_of(Shape { seed: 2027 }, [("ann", 30)])
-}
-
-fn with_counters(counters: List<List<Int>>) -> Sketch {
-  saved = joinsize.Saved { shape: shape_of(counters.size, counters[0].size), total: 0, counters }
-  bytes.try_decode<Sketch>(bytes.encode(saved)) else panic("the counters fit their shape")
+  expect orders.shrunk_to(9, 4096) == sketch_of([("ann", 30)])
 }
 
 test "a counter that would overflow is refused with both sizes, unless its row is dropped" {
-  sketch = with_counters([[1, 2, 3, 4], each([0, 0, most, 1], [least, -1, 0, 0])])
+  sketch = sketch_with_counters([[1, 2, 3, 4], each([0, 0, most, 1], [least, -1, 0, 0])])
   before = copy sketch
   expect sketch.shrunk_to(2, 2) fails CannotShrink { ours, wanted, reason: :overflow }
     and ours == shape_of(2, 4)
@@ -106,10 +87,10 @@ test "a counter that would overflow is refused with both sizes, unless its row i
 }
 
 test "a counter that fits isn't refused, even if its sum is out of range partway" {
-  sketch = with_counters([[most, most, -most, least, least, most, 0, 1, -1], [0; 9]])
+  sketch = sketch_with_counters([[most, most, -most, least, least, most, 0, 1, -1], [0; 9]])
   expect sketch.shrunk_to(2, 3) fails CannotShrink { reason: :overflow, .. }
   expect sketch.shrunk_to(2, 1).counters(0) == [-2]
-  expect with_counters([[most, most, -most, least, -1, 1]]).shrunk_to(1, 2).counters(0)
+  expect sketch_with_counters([[most, most, -most, least, -1, 1]]).shrunk_to(1, 2).counters(0)
     == [most, least]
 }
 

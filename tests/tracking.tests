@@ -1,21 +1,7 @@
 // Tracking keys, on the cases that were asked for and at the limits of 64 bits.
 
-import bytes
 import joinsize { Interval, Mismatch, Overflow, Shape, Sketch, TrackedKey, TrackingMismatch }
-
-const shape = Shape { seed: 2027 }
-const most = Int.max_value()
-const least = Int.min_value()
-
-fn sketch_of(frequencies: [(Str, Int)], tracking: [Str] = []) -> Sketch {
-  var sketch = Sketch(shape)
-  for key in tracking { sketch.track(key) }
-  for (key, count) in frequencies {
-    if count >= 0 { sketch.insert(key, count) } else { sketch.delete(key, -count) }
-  }
-
-  sketch
-}
+import ./helpers { least, most, saved_and_loaded, sketch_of, usual_shape }
 
 fn orders(tracking: [Str]) -> Sketch { sketch_of([("guest", 1000), ("ann", 30)], tracking) }
 
@@ -55,7 +41,7 @@ test "tracking a key again keeps its count, unless a frequency is given, even on
   var saved = sketch_of([("ann", 30)]), theirs = sketch_of([("ann", 200), ("cy", 50)])
   saved.track("ann", 30)
   theirs.track("ann", 200)
-  var ours = bytes.try_decode<Sketch>(bytes.encode(saved)) else panic("it was just saved")
+  var ours = saved_and_loaded(saved)
   ours.track("ann")
   expect "{ours.join_size(theirs)}" == "6000 ± 0"
   expect ours == saved
@@ -66,7 +52,7 @@ test "tracking a key again keeps its count, unless a frequency is given, even on
 }
 
 test "with no frequency, a new key starts at 0, and a number keeps its count too" {
-  var sketch = Sketch(shape)
+  var sketch = Sketch(usual_shape)
   sketch.track_int(7)
   expect sketch.tracked_keys() == [TrackedKey { key: :number(7), count: 0 }]
   sketch.delete_int(7, 5)
@@ -233,7 +219,7 @@ test "an exact skew or distance prints all its digits" {
 test "an exact skew just above 1 doesn't read as if no key repeats" {
   (key_count, repeats, printed) =
     each((100, 16, "1.2758620689655173 ± 0"), (99_999, 1, "1.00002 ± 0"))
-  var sketch = Sketch(shape)
+  var sketch = Sketch(usual_shape)
   for key in 0..key_count { sketch.track_int(key) }
   for key in 0..key_count { sketch.insert_int(key) }
   for key in 0..repeats { sketch.insert_int(key) }

@@ -1,8 +1,8 @@
 // Compares tracking with a plain model, which keeps every key's frequency. It only asks the package
 // where one copy of a key goes in a sketch that tracks nothing.
 
-import bytes
 import joinsize { AnyKey, CannotShrink, Overflow, Shape, Sketch, TrackingMismatch }
+import ./helpers { saved_and_loaded }
 
 // With so few keys and buckets, steps often meet. They're in the order that they'd be listed.
 type Name = seven | eight | seven_as_text
@@ -98,7 +98,7 @@ fn take_steps(shape: Shape, steps: [Step]) -> (Sketch, Model) {
 
 test "any steps agree with the model, and then save and load" (seed: u64, steps: List<Step>) {
   (sketch, _) = take_steps(Shape { seed, rows: 3, buckets: 2 }, steps)
-  expect bytes.try_decode<Sketch>(bytes.encode(sketch)) == sketch
+  expect saved_and_loaded(sketch) == sketch
 }
 
 test "a merge agrees with the model" (
