@@ -5,12 +5,12 @@ const readme: [u8] = embed "../README.md"
 const source: [u8] = embed "hot_keys.stet"
 
 // The two import the package by different names.
-test "README.md shows this very program" {
+test "README.md shows the hot-key example as it is" {
   (_, after_import) = source.cut_bytes("import joinsize")
   expect after_import is some(program) and readme.contains(program)
 }
 
-test "the example prints what it says" {
+test "the hot-key example prints what it says" {
   var stdout = FakeStdout.new()
   code = with Console = edit stdout, Log = FakeLog.new() { main() }
   expect code == 0
@@ -46,7 +46,7 @@ test "the margins hold after a round that finds only some of many equally hot ke
   expect not sketches.track_hot_keys(tables, tables.ids())
 }
 
-test "so they do at the default size" {
+test "the margins hold after a round of tracking at the default size" {
   tables = tables_with(215, 10_000)
   var sketches = Sketches(tables, Shape { seed: 2027 })
   expect sketches.track_hot_keys(tables, tables.ids())
@@ -54,7 +54,7 @@ test "so they do at the default size" {
   expect sketches.orders.tracked_keys().size == 169
 }
 
-test "so they do with two rows" {
+test "the margins hold after a round of tracking with two rows" {
   tables = Tables { orders: List.filled(350, 1000), customers: List.filled(350, 10) }
   var sketches = Sketches(tables, Shape { seed: 2, rows: 2, buckets: 528_759 })
   expect sketches.track_hot_keys(tables, tables.ids())
@@ -62,7 +62,7 @@ test "so they do with two rows" {
   expect sketches.orders.tracked_keys().size == 348
 }
 
-test "so they do with one row, in which two hot keys cancel" {
+test "the margins hold after a round of tracking with one row, in which two hot keys cancel" {
   tables = tables_with(35, 0)
   var sketches = Sketches(tables, Shape { seed: 9, rows: 1 })
   expect sketches.track_hot_keys(tables, tables.ids(), confidence: 0.9)

@@ -1,7 +1,7 @@
 // Ways to make a sketch, which the other tests share.
 
 import bytes
-import joinsize { Saved, Shape, Sketch }
+import joinsize { Saved, Shape, Sketch, TrackedKey }
 
 pub const most = Int.max_value()
 pub const least = Int.min_value()
@@ -50,6 +50,18 @@ pub fn load(saved: Saved) -> Sketch? { bytes.try_decode<Sketch>(bytes.encode(sav
 pub fn saved_and_loaded(sketch: Sketch) -> Sketch {
   bytes.try_decode<Sketch>(bytes.encode(sketch)) else panic("it was just saved")
 }
+
+// It's small, so that keys often share a bucket.
+pub fn tiny(seed: u64) -> Sketch { Sketch(Shape { seed, rows: 4, buckets: 3 }) }
+
+// Two small tables with a hot key, whose join has 8,000 rows.
+pub fn orders(tracking: [Str]) -> Sketch { sketch_of([("guest", 1000), ("ann", 30)], tracking) }
+
+pub fn visits(tracking: [Str]) -> Sketch {
+  sketch_of([("guest", 2), ("ann", 200), ("cy", 50)], tracking)
+}
+
+pub fn counted(key: Str, count: Int) -> TrackedKey { TrackedKey { key: :bytes(key.bytes), count } }
 
 // A shop whose guest customer has a tenth of the orders. Joining its two tables gives 2,222,212
 // rows.

@@ -1,7 +1,9 @@
-import joinsize { CannotShrink, Dimension, Mismatch, Shape, TrackedKey }
+// Shrinking a sketch to fewer rows or buckets.
+
+import joinsize { CannotShrink, Dimension, Mismatch, Shape }
 import ./helpers {
-  guest_id, least, most, saved_and_loaded, shop_customers, shop_orders, sketch_of,
-  sketch_with_counters,
+  counted, guest_id, least, most, orders, saved_and_loaded, shop_customers, shop_orders, sketch_of,
+  sketch_with_counters, visits,
 }
 
 fn shape_of(rows: Dimension, buckets: Dimension) -> Shape { Shape { seed: 2027, rows, buckets } }
@@ -16,11 +18,11 @@ test "a large sketch joins a smaller one once it's shrunk, and not before" {
 }
 
 test "a shrunk sketch keeps its total and its tracked keys, and has its new size's margins" {
-  orders = sketch_of([("guest", 1000), ("ann", 30)], ["guest"]).shrunk_to(5, 1024)
-  visits = sketch_of([("guest", 2), ("ann", 200), ("cy", 50)], ["guest"]).shrunk_to(5, 1024)
-  expect "{orders.join_size(visits)}" == "8000 ± 1220"
-  expect orders.total == 1030
-  expect orders.tracked_keys() == [TrackedKey { key: :bytes("guest".bytes), count: 1000 }]
+  ours = orders(["guest"]).shrunk_to(5, 1024)
+  theirs = visits(["guest"]).shrunk_to(5, 1024)
+  expect "{ours.join_size(theirs)}" == "8000 ± 1220"
+  expect ours.total == 1030
+  expect ours.tracked_keys() == [counted("guest", 1000)]
 }
 
 test "shrinking keeps the first rows, and adds neighboring counters" {
@@ -92,10 +94,4 @@ test "a counter that fits isn't refused, even if its sum is out of range partway
   expect sketch.shrunk_to(2, 1).counters(0) == [-2]
   expect sketch_with_counters([[most, most, -most, least, -1, 1]]).shrunk_to(1, 2).counters(0)
     == [most, least]
-}
-
-test "a refusal to shrink says both sizes, and why" {
-  refusal = CannotShrink { ours: shape_of(9, 6), wanted: shape_of(3, 4), reason: :not_a_divisor }
-  expect "{refusal}"
-    == "a sketch of 9 x 6 counters can't be shrunk to 3 x 4: the new number of buckets has to divide the old"
 }

@@ -184,7 +184,7 @@ test "releasing every key leaves the sketch that never tracked" (seed: u64, any_
   expect take_steps(shape, steps + releases).0 == take_steps(shape, plain_steps).0
 }
 
-test "so does releasing every key after a merge" (
+test "releasing every key after a merge leaves the sketch that never tracked" (
   seed: u64,
   first: List<Step>,
   second: List<Step>,
