@@ -68,6 +68,23 @@ test "candidates can be text or bytes, owned or borrowed" {
   expect values(sketch.hot_keys(lists.map(list => list[..]))).map(((_, n)) => n) == [700.0, 500.0]
 }
 
+fn printed<K: Copy>(hot: [HotKey<K>]) -> List<(K, Text)> {
+  hot.map(each => (each.key, "{each.estimate}"))
+}
+
+test "long candidates are told apart by their last byte, as text or bytes, owned or borrowed" {
+  prefix = "x".repeat(100)
+  sketch = sketch_of([("{prefix}a", 500), ("{prefix}b", 900)])
+  texts: List<Text> = ["{prefix}a", prefix, "{prefix}b", "{prefix}c"]
+  strs: List<Str> = texts.map(text => text[..])
+  lists: List<List<u8>> = texts.map(text => copy text.bytes)
+  slices: List<[u8]> = lists.map(list => list[..])
+  expect printed(sketch.hot_keys(texts)) == [(texts[2], "900 ± 66"), (texts[0], "500 ± 66")]
+  expect printed(sketch.hot_keys(strs)) == [(strs[2], "900 ± 66"), (strs[0], "500 ± 66")]
+  expect printed(sketch.hot_keys(lists)) == [(lists[2], "900 ± 66"), (lists[0], "500 ± 66")]
+  expect printed(sketch.hot_keys(slices)) == [(slices[2], "900 ± 66"), (slices[0], "500 ± 66")]
+}
+
 test "a hot key has the estimate that asking for its frequency gives, at any confidence" {
   var sketch = letters()
   sketch.insert("e", 70)

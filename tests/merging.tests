@@ -35,6 +35,14 @@ test "a merge needs both sides to track the same keys, and adds their counts" {
   expect ours == sketch_of([("guest", 1002), ("ann", 230), ("cy", 50)], ["guest"])
 }
 
+test "merging a sketch with a copy of itself doubles its tracked counts and the rest" {
+  var sketch = orders(["guest"])
+  sketch.merge(copy sketch)
+  expect sketch.total == 2060 and sketch.tracked_keys() == [counted("guest", 2000)]
+  expect "{sketch.self_join_size()}" == "4003600 ± 203"
+  expect sketch.skew() is some(skew) and "{skew}" == "1943.495 ± 0.099"
+}
+
 test "a refused merge names the first key that only one side tracks, even with a count of zero" {
   var ours = sketch_of([], ["a", "d", "c"]), theirs = sketch_of([], ["e", "b", "a"])
   expect ours.merge(theirs) fails TrackingMismatch { key } and key == :bytes("b".bytes)

@@ -3,7 +3,7 @@
 import joinsize {
   CannotShrink, Estimate, Interval, Mismatch, Overflow, Shape, Sketch, TrackingMismatch,
 }
-import ./helpers { sketch_of, usual_shape }
+import ./helpers { most, sketch_of, sketch_of_ints, usual_shape }
 
 fn about(value: F64, margin: F64) -> Estimate { :about(Interval { value, margin }) }
 
@@ -103,4 +103,17 @@ test "a refusal to shrink says both sizes, and why" {
 
   expect "{refusal}"
     == "a sketch of 9 x 6 counters can't be shrunk to 3 x 4: the new number of buckets has to divide the old"
+}
+
+test "a refusal to shrink says when the size is larger" {
+  expect sketch_of([]).shrunk_to(10, 4096) fails refusal
+    and "{refusal}"
+      == "a sketch of 9 x 4096 counters can't be shrunk to 10 x 4096: it can't gain rows or buckets"
+}
+
+test "a refusal to shrink says when a counter would overflow" {
+  sketch = sketch_of_ints([(0, most), (6, -most)], shape: Shape { seed: 2027, rows: 1, buckets: 2 })
+  expect sketch.shrunk_to(1, 1) fails refusal
+    and "{refusal}"
+      == "a sketch of 1 x 2 counters can't be shrunk to 1 x 1: a counter would overflow"
 }

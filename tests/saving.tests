@@ -3,7 +3,7 @@
 import bytes
 import codec
 import joinsize { Saved, Shape, Sketch, TrackedKey }
-import ./helpers { least, load, most, saved_and_loaded }
+import ./helpers { counted, least, load, most, saved_and_loaded, usual_shape }
 
 test "a saved sketch loads, and carries on as the original would" (seed: u64, keys: List<Text>) {
   var sketch = Sketch(Shape { seed, rows: 3, buckets: 5 })
@@ -109,6 +109,23 @@ test "tracked keys are saved, and the order that they were tracked in isn't" {
     TrackedKey { key: :bytes("42".bytes), count: 0 },
     TrackedKey { key: :bytes("x".bytes), count: 0 },
   ]
+}
+
+test "a loaded sketch lists its numbers from the lowest up, and then its bytes in order" {
+  var sketch = Sketch(usual_shape)
+  sketch.track("b")
+  sketch.track([0xff])
+  sketch.track("ab")
+  sketch.track("")
+  sketch.track_int(3)
+  sketch.track("a")
+  sketch.track_int(-2)
+  sketch.track("Z")
+  sketch.track_int(least)
+  numbers = [least, -2, 3].map(number => TrackedKey { key: :number(number), count: 0 })
+  texts = ["", "Z", "a", "ab", "b"].map(text => counted(text, 0))
+  expect saved_and_loaded(sketch).tracked_keys()
+    == numbers + texts + [TrackedKey { key: :bytes([0xff]), count: 0 }]
 }
 
 test "any keys save the same bytes in either order" (texts: Set<List<u8>>, numbers: Set<Int>) {

@@ -12,6 +12,13 @@ test "keys that both sides track contribute exactly, and only the rest give a ma
   expect ours.frequency("guest") == :about(Interval { value: 1000.0, margin: 0.0 })
 }
 
+test "a tracked key's negative count gives an exact join and distance, and no skew" {
+  (ours, theirs) = (sketch_of([("a", -3)], ["a"]), sketch_of([("a", 4)], ["a"]))
+  expect "{ours.join_size(theirs)}" == "-12 ± 0"
+  expect "{ours.distance(theirs)}" == "7 ± 0"
+  expect ours.skew() is none
+}
+
 test "the zero label is judged on the whole answer" {
   ours = sketch_of([("guest", -3000), ("ann", 30)], ["guest"])
   expect "{ours.join_size(visits(["guest"]))}" == "indistinguishable from zero (0 ± 398)"
@@ -53,6 +60,12 @@ test "each side can track keys of its own, beside those that both do" {
   (ours, theirs) = (orders(["guest", "ann"]), visits(["cy", "guest"]))
   expect ours.join_size(theirs) == orders(["guest"]).join_size(visits(["guest"]))
   expect ours.distance(theirs) == orders(["guest"]).distance(visits(["guest"]))
+}
+
+test "a small distance between huge counts isn't rounded away when only one side tracks the key" {
+  (ours, theirs) = (sketch_of([("a", (1 << 62) + 3)], ["a"]), sketch_of([("a", 1 << 62)]))
+  expect "{ours.distance(theirs)}" == "3.000 ± 0.084"
+  expect "{theirs.distance(ours)}" == "3.000 ± 0.084"
 }
 
 test "a key that couldn't be released still counts in a join and a distance" {

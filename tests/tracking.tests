@@ -56,6 +56,16 @@ test "with no frequency, a new key starts at 0, and a number keeps its count too
   expect sketch.tracked_keys() == [seven, counted("7", 0)]
 }
 
+test "tracking a key late with no frequency leaves its earlier copies in the counters" {
+  var sketch = sketch_of([("ann", 30)])
+  sketch.track("ann")
+  sketch.insert("ann", 5)
+  expect "{sketch.frequency("ann")}" == "5 ± 0"
+  expect "{sketch.self_join_size()}" == "925 ± 51"
+  sketch.release("ann")
+  expect "{sketch.frequency("ann")}" == "35.0 ± 2.3"
+}
+
 test "tracking a key again isn't refused, even if its count couldn't go into the counters" {
   var sketch = sketch_of([("a", most), ("b", -most)])
   sketch.track("a")
