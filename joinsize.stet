@@ -1,8 +1,13 @@
 // Signed frequency sketches that estimate the size of a join, under insertions and deletions.
+//
+// This file has the public calls. Its parts, in sketch/, have their errors, their private helpers,
+// saving, and the definitions that their claims use. Laws about several calls are in proved.stet.
 
 pub module
 
 must not panic
+
+part sketch/errors, sketch/changing, sketch/estimating, sketch/saving, sketch/definitions
 
 import bytes { Bytes }
 import ./counters { Change, Row }
@@ -84,47 +89,6 @@ pub type Sketch {
 
 pub Sketch is Equal
 
-// A counter, a tracked key's count or the total wouldn't have fit in an Int. The sketch is as it
-// was.
-pub data Overflow {}
-
-Overflow is Shown {
-  fn text(self) -> Text { "the change would overflow a counter of the sketch" }
-}
-
-// The two sketches don't send a key to the same counters, so comparing them would mean nothing.
-pub data Mismatch { ours: Shape, theirs: Shape }
-
-Mismatch is Shown {
-  fn text(self) -> Text {
-    "the sketches don't match: one has {@ours}, and the other {@theirs}"
-  }
-}
-
-// Only one of the two sketches tracks this key, so they can't be merged. Neither has changed.
-pub data TrackingMismatch { key: AnyKey }
-
-TrackingMismatch is Shown {
-  fn text(self) -> Text {
-    "the sketches can't be merged: only one tracks the key {@key}"
-  }
-}
-
-// A sketch that has the shape `ours` can't be shrunk to the shape `wanted`.
-pub data CannotShrink { ours: Shape, wanted: Shape, reason: ShrinkObstacle }
-
-pub table ShrinkObstacle | description: Str {
-  larger                 | "it can't gain rows or buckets"
-  not_a_divisor          | "the new number of buckets has to divide the old"
-  overflow               | "a counter would overflow"
-}
-
-CannotShrink is Shown {
-  fn text(self) -> Text {
-    "a sketch of {@ours.rows} x {@ours.buckets} counters can't be shrunk to {@wanted.rows} x {@wanted.buckets}: {@reason.description}"
-  }
-}
-
 // Returns the sketch of an empty stream.
 pub fn Sketch.new(shape: Shape) -> Sketch {
   claim result.shape == shape and result.total == 0 and result.tracked.is_empty()
@@ -175,51 +139,6 @@ pub fn Sketch.delete_int(edit self, key: Int, count: Count = 1) fails Overflow {
   @update_int(key, -count)
 }
 
-// In these two, a sketch that tracks nothing doesn't pay to make an AnyKey and look it up.
-fn Sketch.update_bytes(edit self, key: [u8], change: Change) fails Overflow {
-  claim @is_updated_from(old self, :bytes(key), change, succeeds)
-
-  if @tracked.is_empty() {
-    @update_counters(@key_hash.of_bytes(key), change)
-  } else {
-    @update(:bytes(key), change)
-  }
-}
-
-fn Sketch.update_int(edit self, key: Int, change: Change) fails Overflow {
-  claim @is_updated_from(old self, :number(key), change, succeeds)
-
-  if @tracked.is_empty() {
-    @update_counters(@key_hash.of_int(key), change)
-  } else {
-    @update(:number(key), change)
-  }
-}
-
-fn Sketch.update(edit self, key: AnyKey, change: Change) fails Overflow {
-  claim @is_updated_from(old self, key, change, succeeds)
-
-  edit count = @tracked.get(key) else return @update_counters(key.fingerprint(@key_hash), change)
-  total = @total.checked_add(change) else fail Overflow {}
-  count = count.checked_add(change) else fail Overflow {}
-  @total = total
-}
-
-fn Sketch.update_counters(edit self, key: Fingerprint, change: Change) fails Overflow {
-  claim succeeds == (counters.fits(old @total + change) and (old self).rows_have_room(key, change))
-  claim if succeeds {
-    @total == old @total + change and @has_rows_moved_from(old self, key, change)
-  } else {
-    self == old self
-  }
-
-  claim identical(@tracked, old @tracked)
-
-  total = @total.checked_add(change) else fail Overflow {}
-  if not counters.add_key(edit @rows, key, change) { fail Overflow {} }
-  @total = total
-}
-
 // Starts to count a key that's text or bytes exactly, outside the counters. `frequency` is its
 // frequency so far, and that many copies leave the counters. It's taken on trust, and a wrong one
 // gives wrong answers until the key is released or given another, which replaces its count. With no
@@ -252,24 +171,6 @@ pub fn Sketch.release_int(edit self, key: Int) fails Overflow {
   claim @is_recounted_from(old self, :number(key), none, succeeds)
 
   @release_key(:number(key))
-}
-
-fn Sketch.track_key(edit self, take key: AnyKey, frequency: Int?) fails Overflow {
-  claim @is_tracking_from(old self, old key, frequency, succeeds)
-
-  if frequency is none and @tracked.has(key) { return }
-  count = frequency else 0
-  change = i128(@tracked.get(key) else 0) - count
-  if not counters.add_key_wide(edit @rows, key.fingerprint(@key_hash), change) { fail Overflow {} }
-  @tracked[key] = count
-}
-
-fn Sketch.release_key(edit self, key: AnyKey) fails Overflow {
-  claim @is_recounted_from(old self, key, none, succeeds)
-
-  count = @tracked.get(key) else return
-  if not counters.add_key_wide(edit @rows, key.fingerprint(@key_hash), count) { fail Overflow {} }
-  @tracked.swap_remove(key)
 }
 
 pub data TrackedKey { key: AnyKey, count: Int }
@@ -390,9 +291,6 @@ pub fn Sketch.join_size(
   estimates.label(size, margins.margin(scale, error))
 }
 
-// A join's margin rests on three medians, which share the risk: its own, and each side's self-join.
-fn join_risk(confidence: Confidence) -> F64 { (1.0 - confidence) / 3.0 }
-
 // Estimates how many pairs the stream would form with itself, which is the sum of its squared
 // frequencies. Tracked keys contribute exactly.
 pub fn Sketch.self_join_size(self, confidence: Confidence = default_confidence) -> Estimate {
@@ -475,13 +373,6 @@ pub fn Sketch.frequency_int(
   @frequency_of(:number(key), confidence)
 }
 
-fn Sketch.frequency_of(self, key: AnyKey, confidence: Confidence) -> Estimate {
-  claim @is_frequency_of(key, confidence, result)
-
-  if @tracked.get(key) is some(count) { return estimates.label(F64(count), 0.0) }
-  estimates.label(@median_counter(key), @frequency_margin(confidence))
-}
-
 // A candidate whose frequency is distinguishable from zero.
 pub data HotKey<K> { key: K, estimate: Estimate }
 
@@ -531,265 +422,4 @@ pub fn Sketch.hot_keys<K: Candidate + Copy>(
 
   hot.sort_by(each => -each.estimate.interval().value.abs())
   hot
-}
-
-fn Sketch.median_counter(self, key: AnyKey) -> F64 {
-  fingerprint = key.fingerprint(@key_hash)
-  margins.median(@rows.map(row => row.signed_counter(fingerprint)))
-}
-
-// A key's frequency is the size of a join with one copy of it, whose own self-join size is 1. So it
-// has that join's margin, which is the same for every key.
-fn Sketch.frequency_margin(self, confidence: Confidence) -> F64 {
-  error = margins.relative_error(@shape.rows, @shape.buckets, join_risk(confidence))
-  margins.margin(@untracked_self_join().sqrt(), error)
-}
-
-fn Sketch.check_matches(self, other: Sketch) fails Mismatch {
-  if @shape != other.shape { fail Mismatch { ours: @shape, theirs: other.shape } }
-}
-
-// It names the key that would be listed first, so that the order of tracking doesn't show.
-fn Sketch.check_tracks_same_keys(self, other: Sketch) fails TrackingMismatch {
-  unshared = counts.unshared(@tracked, other.tracked).keys()
-    + counts.unshared(other.tracked, @tracked).keys()
-  if unshared.min_by(key => key.rank()) is some(key) { fail TrackingMismatch { key } }
-}
-
-// A key that only we track is in their counters, so it can only meet them in ours.
-fn Sketch.rest_beside(self, other: Sketch) -> Rest {
-  claim identical(result.rows, @rows)
-  claim if @tracked.is_empty() { result.released.is_empty() }
-  claim every row in @rows {
-    every bucket in 0..row.counters.size {
-      rest.effect_of(result.released, row, bucket) == @tracked.entry_list().sum(entry => {
-        if other.tracked.has(entry.key) {
-          0
-        } else {
-          @effect_on(row, bucket, entry.key, entry.value)
-        }
-      })
-    }
-  }
-
-  released = counts.unshared(@tracked, other.tracked)
-    .map((key, count) => Released { key: key.fingerprint(@key_hash), count })
-  Rest { rows: @rows, released }
-}
-
-// So the estimates of sketches that track nothing are the brief's.
-proof fn reads_rows_alone(ours: Sketch, theirs: Sketch) {
-  require ours.shape == theirs.shape
-
-  spec our_rest = Rest { rows: ours.rows, released: [] }
-  spec their_rest = Rest { rows: theirs.rows, released: [] }
-
-  claim identical(our_rest.median_of_products(their_rest), ours.median_of_products(theirs))
-  claim identical(
-    our_rest.median_of_squared_differences(their_rest),
-    ours.median_of_squared_differences(theirs),
-  )
-}
-
-fn Sketch.untracked_self_join(self) -> F64 {
-  claim identical(result, @median_of_products(self))
-
-  untracked = Rest { rows: @rows, released: [] }
-  untracked.median_product(untracked)
-}
-
-// What's saved of a sketch. The hashes are made again from the seed.
-pub data Saved is Bytes {
-  shape: Shape,
-  total: Int,
-  counters: List<List<Int>>,
-  tracked: List<TrackedKey> = [],
-}
-
-pub Sketch is StandIn {
-  fn stand_in(self) -> Saved {
-    claim @is_saved_as(result)
-
-    Saved {
-      shape: @shape,
-      total: @total,
-      counters: @rows.map(row => row.counters),
-      tracked: @tracked_keys(),
-    }
-  }
-
-  rejection = "must have as many rows and buckets as its shape says, and track no key twice"
-
-  fn from_stand_in(take saved: Saved) -> Sketch? {
-    // std's law for a round trip is proved again for each type, and for a Sketch it needs this.
-    claim every sketch: Sketch {
-      if sketch.is_saved_as(old saved) { result == sketch }
-    }
-
-    Saved { shape, total, counters: saved_rows, tracked: listed } = take saved
-    if saved_rows.size != shape.rows or saved_rows.any(row => row.size != shape.buckets) {
-      return none
-    }
-
-    tracked = Map.of_pairs(listed.map(each => (each.key, each.count)))
-    if tracked.size != listed.size { return none }
-    rows = List.filled_by(shape.rows, at => {
-      Row { hash: RowHash.new(shape.seed, at), counters: saved_rows[at] }
-    })
-
-    Sketch { shape, total, key_hash: KeyHash.new(shape.seed), rows, tracked }
-  }
-}
-
-// The claims are written in terms of these definitions.
-
-// A change is made if and only if there's room for it, and one that's refused changes nothing.
-spec fn Sketch.is_updated_from(
-  self,
-  before: Sketch,
-  key: AnyKey,
-  change: Int,
-  is_accepted: Bool,
-) -> Bool {
-  is_accepted == before.has_room(key, change)
-    and if is_accepted { @is_moved_from(before, key, change) } else { self == before }
-}
-
-spec fn Sketch.has_room(self, key: AnyKey, change: Int) -> Bool {
-  counters.fits(@total + change) and match @tracked.get(key) {
-    some(count) => counters.fits(count + change)
-    none => @rows_have_room(keys.fingerprint_of(@key_hash, key), change)
-  }
-}
-
-// A tracked key moves its own count and no counter, and any other key moves no count.
-spec fn Sketch.is_moved_from(self, before: Sketch, key: AnyKey, change: Int) -> Bool {
-  (fingerprint, count) = (keys.fingerprint_of(before.key_hash, key), before.tracked.get(key))
-  @total == before.total + change
-    and @has_rows_moved_from(before, fingerprint, if count is none { change } else { 0 })
-    and counts.only_differ_at(before.tracked, @tracked, key)
-    and match count {
-      some(was) => @tracked.get(key) is some(now) and now == was + change
-      none => not @tracked.has(key)
-    }
-}
-
-// A tracked key's count is only replaced by a frequency that was given.
-spec fn Sketch.is_tracking_from(
-  self,
-  before: Sketch,
-  key: AnyKey,
-  frequency: Int?,
-  is_accepted: Bool,
-) -> Bool {
-  match (frequency, before.tracked.get(key)) {
-    (some(given), _) => @is_recounted_from(before, key, given, is_accepted)
-    (none, none) => is_accepted and @is_recounted_from(before, key, 0, is_accepted)
-    (none, some(_)) => is_accepted and identical(self, before)
-  }
-}
-
-// Tracking gives a key a new count, and releasing gives it none. The counters take the difference.
-spec fn Sketch.is_recounted_from(
-  self,
-  before: Sketch,
-  key: AnyKey,
-  count: Int?,
-  is_accepted: Bool,
-) -> Bool {
-  fingerprint = keys.fingerprint_of(before.key_hash, key)
-  difference = (before.tracked.get(key) else 0) - (count else 0)
-  is_accepted == before.rows_have_room(fingerprint, difference)
-    and if is_accepted {
-      @total == before.total
-        and @has_rows_moved_from(before, fingerprint, difference)
-        and counts.only_differ_at(before.tracked, @tracked, key)
-        and @tracked.get(key) == count
-    } else {
-      self == before
-    }
-}
-
-spec fn Sketch.rows_have_room(self, key: Fingerprint, change: Int) -> Bool {
-  every row in @rows { counters.has_room(row, key, change) }
-}
-
-spec fn Sketch.has_rows_moved_from(self, before: Sketch, key: Fingerprint, change: Int) -> Bool {
-  @shape == before.shape
-    and @key_hash == before.key_hash
-    and every at, row in @rows { counters.is_moved(before.rows[at], row, key, change) }
-}
-
-spec fn Sketch.has_room_for_all(self, other: Sketch) -> Bool {
-  counters.fits(@total + other.total)
-    and counts.can_add(@tracked, other.tracked)
-    and every at, row in @rows {
-      every bucket, counter in row.counters {
-        counters.fits(counter + other.rows[at].counters[bucket])
-      }
-    }
-}
-
-spec fn Sketch.is_sum_of(self, before: Sketch, other: Sketch) -> Bool {
-  @shape == before.shape
-    and @key_hash == before.key_hash
-    and @total == before.total + other.total
-    and counts.is_sum(before.tracked, other.tracked, @tracked)
-    and every at, row in @rows { counters.is_sum(before.rows[at], other.rows[at], row) }
-}
-
-// The keys may be listed in any order.
-spec fn Sketch.is_saved_as(self, saved: Saved) -> Bool {
-  saved.shape == @shape
-    and saved.total == @total
-    and saved.counters.size == @rows.size
-    and (every at, row in @rows { saved.counters[at] == row.counters })
-    and saved.tracked.size == @tracked.size
-    and saved.tracked.all_distinct(each => each.key)
-    and (every each in saved.tracked { @tracked.get(each.key) == each.count })
-    and every key, _ in @tracked { saved.tracked.any(each => each.key == key) }
-}
-
-spec fn Sketch.effect_on(self, row: Row, bucket: Int, key: AnyKey, copies: Int) -> Int {
-  counters.effect(row, bucket, keys.fingerprint_of(@key_hash, key), copies)
-}
-
-spec fn Sketch.is_frequency_of(
-  self,
-  key: AnyKey,
-  confidence: Confidence,
-  estimate: Estimate,
-) -> Bool {
-  estimate.is_labeled_correctly() and match @tracked.get(key) {
-    some(count) => estimate.reports(F64(count), 0.0)
-    none => {
-      fingerprint = keys.fingerprint_of(@key_hash, key)
-      median = margins.median_of(@rows.map(row => row.signed_counter(fingerprint)))
-      error = @error_at((1.0 - confidence) / 3.0)
-      estimate.reports(median, margins.margin(@median_of_products(self).sqrt(), error))
-    }
-  }
-}
-
-spec fn Sketch.is_hot(self, key: AnyKey, confidence: Confidence) -> Bool {
-  not @tracked.has(key) and @frequency_of(key, confidence) is :about(_)
-}
-
-// This is the brief's estimate: multiply matching counters, and take the median across the rows.
-spec fn Sketch.median_of_products(self, other: Sketch) -> F64 {
-  require @shape == other.shape
-
-  margins.median_of(range_list(0, @shape.rows).map(at => @rows[at].sum_of_products(other.rows[at])))
-}
-
-spec fn Sketch.median_of_squared_differences(self, other: Sketch) -> F64 {
-  require @shape == other.shape
-
-  margins.median_of(range_list(0, @shape.rows)
-    .map(at => { @rows[at].sum_of_squared_differences(other.rows[at]) }))
-}
-
-// A margin is worked out for the rows and buckets that the sketch really has.
-spec fn Sketch.error_at(self, risk: F64) -> F64 {
-  margins.relative_error(@rows.size, @rows[0].counters.size, risk)
 }

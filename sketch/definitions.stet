@@ -1,0 +1,169 @@
+// The definitions that a Sketch's claims are written in. None of this is built, and it's kept apart
+// from the code that it judges, so that one slip can't change both.
+
+part of joinsize
+
+// A change is made if and only if there's room for it, and one that's refused changes nothing.
+spec fn Sketch.is_updated_from(
+  self,
+  before: Sketch,
+  key: AnyKey,
+  change: Int,
+  is_accepted: Bool,
+) -> Bool {
+  is_accepted == before.has_room(key, change)
+    and if is_accepted { @is_moved_from(before, key, change) } else { self == before }
+}
+
+spec fn Sketch.has_room(self, key: AnyKey, change: Int) -> Bool {
+  counters.fits(@total + change) and match @tracked.get(key) {
+    some(count) => counters.fits(count + change)
+    none => @rows_have_room(keys.fingerprint_of(@key_hash, key), change)
+  }
+}
+
+// A tracked key moves its own count and no counter, and any other key moves no count.
+spec fn Sketch.is_moved_from(self, before: Sketch, key: AnyKey, change: Int) -> Bool {
+  (fingerprint, count) = (keys.fingerprint_of(before.key_hash, key), before.tracked.get(key))
+  @total == before.total + change
+    and @has_rows_moved_from(before, fingerprint, if count is none { change } else { 0 })
+    and counts.only_differ_at(before.tracked, @tracked, key)
+    and match count {
+      some(was) => @tracked.get(key) is some(now) and now == was + change
+      none => not @tracked.has(key)
+    }
+}
+
+// A tracked key's count is only replaced by a frequency that was given.
+spec fn Sketch.is_tracking_from(
+  self,
+  before: Sketch,
+  key: AnyKey,
+  frequency: Int?,
+  is_accepted: Bool,
+) -> Bool {
+  match (frequency, before.tracked.get(key)) {
+    (some(given), _) => @is_recounted_from(before, key, given, is_accepted)
+    (none, none) => is_accepted and @is_recounted_from(before, key, 0, is_accepted)
+    (none, some(_)) => is_accepted and identical(self, before)
+  }
+}
+
+// Tracking gives a key a new count, and releasing gives it none. The counters take the difference.
+spec fn Sketch.is_recounted_from(
+  self,
+  before: Sketch,
+  key: AnyKey,
+  count: Int?,
+  is_accepted: Bool,
+) -> Bool {
+  fingerprint = keys.fingerprint_of(before.key_hash, key)
+  difference = (before.tracked.get(key) else 0) - (count else 0)
+  is_accepted == before.rows_have_room(fingerprint, difference)
+    and if is_accepted {
+      @total == before.total
+        and @has_rows_moved_from(before, fingerprint, difference)
+        and counts.only_differ_at(before.tracked, @tracked, key)
+        and @tracked.get(key) == count
+    } else {
+      self == before
+    }
+}
+
+spec fn Sketch.rows_have_room(self, key: Fingerprint, change: Int) -> Bool {
+  every row in @rows { counters.has_room(row, key, change) }
+}
+
+spec fn Sketch.has_rows_moved_from(self, before: Sketch, key: Fingerprint, change: Int) -> Bool {
+  @shape == before.shape
+    and @key_hash == before.key_hash
+    and every at, row in @rows { counters.is_moved(before.rows[at], row, key, change) }
+}
+
+spec fn Sketch.has_room_for_all(self, other: Sketch) -> Bool {
+  counters.fits(@total + other.total)
+    and counts.can_add(@tracked, other.tracked)
+    and every at, row in @rows {
+      every bucket, counter in row.counters {
+        counters.fits(counter + other.rows[at].counters[bucket])
+      }
+    }
+}
+
+spec fn Sketch.is_sum_of(self, before: Sketch, other: Sketch) -> Bool {
+  @shape == before.shape
+    and @key_hash == before.key_hash
+    and @total == before.total + other.total
+    and counts.is_sum(before.tracked, other.tracked, @tracked)
+    and every at, row in @rows { counters.is_sum(before.rows[at], other.rows[at], row) }
+}
+
+// The keys may be listed in any order.
+spec fn Sketch.is_saved_as(self, saved: Saved) -> Bool {
+  saved.shape == @shape
+    and saved.total == @total
+    and saved.counters.size == @rows.size
+    and (every at, row in @rows { saved.counters[at] == row.counters })
+    and saved.tracked.size == @tracked.size
+    and saved.tracked.all_distinct(each => each.key)
+    and (every each in saved.tracked { @tracked.get(each.key) == each.count })
+    and every key, _ in @tracked { saved.tracked.any(each => each.key == key) }
+}
+
+spec fn Sketch.effect_on(self, row: Row, bucket: Int, key: AnyKey, copies: Int) -> Int {
+  counters.effect(row, bucket, keys.fingerprint_of(@key_hash, key), copies)
+}
+
+spec fn Sketch.is_frequency_of(
+  self,
+  key: AnyKey,
+  confidence: Confidence,
+  estimate: Estimate,
+) -> Bool {
+  estimate.is_labeled_correctly() and match @tracked.get(key) {
+    some(count) => estimate.reports(F64(count), 0.0)
+    none => {
+      fingerprint = keys.fingerprint_of(@key_hash, key)
+      median = margins.median_of(@rows.map(row => row.signed_counter(fingerprint)))
+      error = @error_at((1.0 - confidence) / 3.0)
+      estimate.reports(median, margins.margin(@median_of_products(self).sqrt(), error))
+    }
+  }
+}
+
+spec fn Sketch.is_hot(self, key: AnyKey, confidence: Confidence) -> Bool {
+  not @tracked.has(key) and @frequency_of(key, confidence) is :about(_)
+}
+
+// This is the brief's estimate: multiply matching counters, and take the median across the rows.
+spec fn Sketch.median_of_products(self, other: Sketch) -> F64 {
+  require @shape == other.shape
+
+  margins.median_of(range_list(0, @shape.rows).map(at => @rows[at].sum_of_products(other.rows[at])))
+}
+
+spec fn Sketch.median_of_squared_differences(self, other: Sketch) -> F64 {
+  require @shape == other.shape
+
+  margins.median_of(range_list(0, @shape.rows)
+    .map(at => { @rows[at].sum_of_squared_differences(other.rows[at]) }))
+}
+
+// A margin is worked out for the rows and buckets that the sketch really has.
+spec fn Sketch.error_at(self, risk: F64) -> F64 {
+  margins.relative_error(@rows.size, @rows[0].counters.size, risk)
+}
+
+// So the estimates of sketches that track nothing are the brief's.
+proof fn reads_rows_alone(ours: Sketch, theirs: Sketch) {
+  require ours.shape == theirs.shape
+
+  spec our_rest = Rest { rows: ours.rows, released: [] }
+  spec their_rest = Rest { rows: theirs.rows, released: [] }
+
+  claim identical(our_rest.median_of_products(their_rest), ours.median_of_products(theirs))
+  claim identical(
+    our_rest.median_of_squared_differences(their_rest),
+    ours.median_of_squared_differences(theirs),
+  )
+}
