@@ -1,0 +1,108 @@
+// A tracked key's count is exact, and releasing the key undoes its tracking.
+
+part of proved
+
+// Once a key is tracked, its count follows its own insertions and deletions, and nothing else moves
+// it until it's released or given a new one.
+pub fn track_then_make_calls(edit sketch: Sketch, key: AnyKey, frequency: Int, calls: [Call]) {
+  proved require every call in calls { call is :step(_) | :track(_, none) or key_of(call) != key }
+
+  claim if succeeds {
+    sketch.tracked.get(key) is some(count)
+      and count == frequency + calls.sum(call => added_to(key, call))
+  }
+
+  make_call(edit sketch, :track(key, frequency))
+  for done, call in calls {
+    invariant sketch.tracked.get(key) is some(count)
+      and count == frequency + calls[..done].sum(each => added_to(key, each))
+
+    make_call(edit sketch, call)
+  }
+}
+
+// With no frequency, tracking a key that's already tracked is never refused, and changes nothing.
+pub fn track_again(edit sketch: Sketch, key: AnyKey) {
+  proved require sketch.tracked.has(key)
+
+  claim succeeds and identical(sketch, old sketch)
+
+  track_without_frequency(edit sketch, key)
+}
+
+// Whatever is tracked along the way, and with whatever counts, releasing every key that's listed
+// leaves the sketch that only had the insertions and deletions.
+pub fn track_then_release_all(edit tracking: Sketch, edit plain: Sketch, calls: [Call]) {
+  proved require tracking == plain and plain.tracked.is_empty()
+
+  claim if succeeds { tracking == plain }
+
+  for call in calls {
+    invariant plain.tracked.is_empty() and releases_to(tracking, plain)
+
+    make_call(edit tracking, call)
+    if call is :step(_) { make_call(edit plain, call) }
+  }
+
+  listed = tracking.tracked_keys()
+  for done, each in listed {
+    invariant releases_to(tracking, plain)
+    invariant every key, _ in tracking.tracked {
+      any at in done..listed.size { listed[at].key == key }
+    }
+
+    make_call(edit tracking, :release(each.key))
+  }
+}
+
+proof fn one_count_changes(
+  before: Counts,
+  after: Counts,
+  key: AnyKey,
+  hash: KeyHash,
+  row: Row,
+  bucket: Int,
+) {
+  require counts.only_differ_at(before, after, key)
+
+  claim held_back(after, hash, row, bucket)
+    == held_back(before, hash, row, bucket) + counters.effect(
+      row,
+      bucket,
+      keys.fingerprint_of(hash, key),
+      count_in(after, key) - count_in(before, key),
+    )
+
+  permutation_of_equal_maps(without(before, key), without(after, key))
+  prove held_back(without(before, key), hash, row, bucket)
+    == held_back(before, hash, row, bucket)
+      - counters.effect(row, bucket, keys.fingerprint_of(hash, key), count_in(before, key))
+  prove held_back(without(after, key), hash, row, bucket)
+    == held_back(after, hash, row, bucket)
+      - counters.effect(row, bucket, keys.fingerprint_of(hash, key), count_in(after, key))
+}
+
+// Whether releasing all of the first sketch's keys would give the second's total and counters.
+spec fn releases_to(tracking: Sketch, plain: Sketch) -> Bool {
+  tracking.shape == plain.shape and tracking.total == plain.total and every at, row in plain.rows {
+    every bucket, counter in row.counters { released_counter(tracking, at, bucket) == counter }
+  }
+}
+
+spec fn released_counter(sketch: Sketch, at: Int, bucket: Int) -> Int {
+  require 0 <= at < sketch.shape.rows and 0 <= bucket < sketch.shape.buckets
+
+  sketch.rows[at].counters[bucket]
+    + held_back(sketch.tracked, sketch.key_hash, sketch.rows[at], bucket)
+}
+
+// What these counts would add to one counter.
+spec fn held_back(tracked: Counts, hash: KeyHash, row: Row, bucket: Int) -> Int {
+  tracked.entry_list()
+    .sum(entry => counters.effect(row, bucket, keys.fingerprint_of(hash, entry.key), entry.value))
+}
+
+fn without(take tracked: Counts, key: AnyKey) -> Counts {
+  tracked.swap_remove(key)
+  tracked
+}
