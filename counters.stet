@@ -150,7 +150,7 @@ pub spec fn lines_up(ours: Row, theirs: Row) -> Bool {
 // The claims don't call `Row.slot`, so that a slip there can't change them too.
 pub spec fn slot_in(row: Row, key: Fingerprint) -> Slot { row.hash.slot(key, row.counters.size) }
 
-// What some copies of a key add to one counter.
+// What some copies of the key with this fingerprint add to one counter.
 pub spec fn effect(row: Row, bucket: Int, key: Fingerprint, copies: Int) -> Int {
   slot = slot_in(row, key)
   if slot.bucket == bucket { slot.sign * copies } else { 0 }

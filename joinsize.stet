@@ -14,7 +14,7 @@ import ./counters { Change, Row }
 import ./counts { Counts }
 import ./estimates
 import ./hashing { Fingerprint, KeyHash, RowHash }
-import ./keys { Candidate }
+import ./keys { Candidate, key_effect }
 import ./margins
 import ./rest { Released, Rest }
 

@@ -3,6 +3,7 @@
 import bytes { Bytes }
 import codec
 import type_parts { Slice }
+import ./counters { Row }
 import ./hashing { Fingerprint, KeyHash }
 
 // Text is kept as its bytes, since the two are the same key.
@@ -73,4 +74,10 @@ pub spec fn fingerprint_of(hash: KeyHash, key: AnyKey) -> Fingerprint {
     :bytes(text) => hash.of_bytes(text)
     :number(number) => hash.of_int(number)
   }
+}
+
+// What some copies of a key add to one counter. Every definition with `effect` in its name is such
+// an amount, and comes down to `counters.effect`.
+pub spec fn key_effect(hash: KeyHash, row: Row, bucket: Int, key: AnyKey, copies: Int) -> Int {
+  counters.effect(row, bucket, fingerprint_of(hash, key), copies)
 }

@@ -11,4 +11,4 @@ import ./counters { Row }
 import ./counts { Counts }
 import ./hashing { Fingerprint, KeyHash }
 import ./joinsize { AnyKey, CannotShrink, Count, Saved, Shape, Sketch, TrackedKey }
-import ./keys
+import ./keys { key_effect }

@@ -59,14 +59,14 @@ fn Rest.wide_row(self, at: Size) -> List<WideCounter> {
 
   claim result.size == @rows[at].counters.size
   claim every bucket, counter in result {
-    counter == @rows[at].counters[bucket] + effect_of(@released, @rows[at], bucket)
+    counter == @rows[at].counters[bucket] + released_effect(@released, @rows[at], bucket)
   }
 
   row = @rows[at]
   var wide: List<WideCounter> = row.counters.map(counter => WideCounter(counter))
   for done, each in @released {
     invariant every bucket, counter in wide {
-      counter == row.counters[bucket] + effect_of(@released[..done], row, bucket)
+      counter == row.counters[bucket] + released_effect(@released[..done], row, bucket)
         and counter.abs() <= (done + 1) * (1 << 63)
     }
 
@@ -84,7 +84,7 @@ pub spec fn Rest.lines_up(self, other: Rest) -> Bool {
     and every at, row in @rows { counters.lines_up(row, other.rows[at]) }
 }
 
-pub spec fn effect_of(released: [Released], row: Row, bucket: Int) -> Int {
+pub spec fn released_effect(released: [Released], row: Row, bucket: Int) -> Int {
   released.sum(each => counters.effect(row, bucket, each.key, each.count))
 }
 

@@ -31,7 +31,7 @@ fn make_call(edit sketch: Sketch, call: Call) {
       every bucket in 0..row.counters.size {
         released_counter(sketch, at, bucket)
           == released_counter(before, at, bucket)
-            + effect_of_copies(before, at, bucket, named, added_to(named, call))
+            + key_effect(before.key_hash, row, bucket, named, added_to(named, call))
       }
     }
   }
@@ -53,12 +53,12 @@ fn make_call(edit sketch: Sketch, call: Call) {
     :release(:number(key)) => sketch.release_int(key)
   }
 
-  prove every at, row in start.rows {
+  prove every row in start.rows {
     every bucket in 0..row.counters.size {
-      held_back(sketch.tracked, start.key_hash, row, bucket)
-        == held_back(start.tracked, start.key_hash, row, bucket) + effect_of_copies(
-          start,
-          at,
+      tracked_effect(sketch.tracked, start.key_hash, row, bucket)
+        == tracked_effect(start.tracked, start.key_hash, row, bucket) + key_effect(
+          start.key_hash,
+          row,
           bucket,
           key_of(call),
           count_in(sketch.tracked, key_of(call)) - count_in(start.tracked, key_of(call)),
@@ -97,10 +97,4 @@ spec fn copies_to_counters(tracked: Counts, call: Call) -> Int {
     :track(key, some(frequency)) => count_in(tracked, key) - frequency
     :release(key) => count_in(tracked, key)
   }
-}
-
-spec fn effect_of_copies(sketch: Sketch, at: Int, bucket: Int, key: AnyKey, copies: Int) -> Int {
-  require 0 <= at < sketch.shape.rows
-
-  counters.effect(sketch.rows[at], bucket, keys.fingerprint_of(sketch.key_hash, key), copies)
 }

@@ -18,13 +18,13 @@ pub fn take_steps_in_two_orders(
   prove every key: AnyKey { net_change(key, steps) == net_change(key, mixed) }
   prove every row in ours.rows {
     every bucket in 0..row.counters.size {
-      effect(ours, row, bucket, steps) == effect(theirs, row, bucket, steps)
+      steps_effect(ours, row, bucket, steps) == steps_effect(theirs, row, bucket, steps)
     }
   }
 
   prove every row in ours.rows {
     every bucket in 0..row.counters.size {
-      effect(theirs, row, bucket, steps) == effect(theirs, row, bucket, mixed)
+      steps_effect(theirs, row, bucket, steps) == steps_effect(theirs, row, bucket, mixed)
     }
   }
 

@@ -57,8 +57,9 @@ proof fn one_more_step(start: Sketch, before: Sketch, after: Sketch, steps: [Ste
 
   prove every row in start.rows {
     every bucket in 0..row.counters.size {
-      effect(start, row, bucket, steps[..done + 1])
-        == effect(start, row, bucket, steps[..done]) + step_effect(start, row, bucket, steps[done])
+      steps_effect(start, row, bucket, steps[..done + 1])
+        == steps_effect(start, row, bucket, steps[..done])
+          + step_effect(start, row, bucket, steps[done])
     }
   }
 }
@@ -77,7 +78,7 @@ spec fn differs_by(start: Sketch, now: Sketch, steps: [Step]) -> Bool {
     })
     and every at, row in start.rows {
       now.rows[at].hash == row.hash and every bucket, counter in row.counters {
-        now.rows[at].counters[bucket] == counter + effect(start, row, bucket, steps)
+        now.rows[at].counters[bucket] == counter + steps_effect(start, row, bucket, steps)
       }
     }
 }
@@ -106,7 +107,7 @@ spec fn count_moved(start: Counts, now: Counts, key: AnyKey, by_copies: Int) -> 
 spec fn count_in(tracked: Counts, key: AnyKey) -> Int { tracked.get(key) else 0 }
 
 // What these steps add to one counter.
-spec fn effect(sketch: Sketch, row: Row, bucket: Int, steps: [Step]) -> Int {
+spec fn steps_effect(sketch: Sketch, row: Row, bucket: Int, steps: [Step]) -> Int {
   steps.sum(step => step_effect(sketch, row, bucket, step))
 }
 
@@ -115,9 +116,10 @@ spec fn step_effect(sketch: Sketch, row: Row, bucket: Int, step: Step) -> Int {
   if step.is_deletion { -inserted } else { inserted }
 }
 
+// A tracked key's copies go to its count, and not to the counters.
 spec fn entry_effect(sketch: Sketch, row: Row, bucket: Int, entry: Entry) -> Int {
   if sketch.tracked.has(entry.key) { return 0 }
-  counters.effect(row, bucket, keys.fingerprint_of(sketch.key_hash, entry.key), entry.count)
+  key_effect(sketch.key_hash, row, bucket, entry.key, entry.count)
 }
 
 // What these steps add to one key's frequency.

@@ -65,21 +65,17 @@ proof fn one_count_changes(
 ) {
   require counts.only_differ_at(before, after, key)
 
-  claim held_back(after, hash, row, bucket)
-    == held_back(before, hash, row, bucket) + counters.effect(
-      row,
-      bucket,
-      keys.fingerprint_of(hash, key),
-      count_in(after, key) - count_in(before, key),
-    )
+  claim tracked_effect(after, hash, row, bucket)
+    == tracked_effect(before, hash, row, bucket)
+      + key_effect(hash, row, bucket, key, count_in(after, key) - count_in(before, key))
 
   permutation_of_equal_maps(without(before, key), without(after, key))
-  prove held_back(without(before, key), hash, row, bucket)
-    == held_back(before, hash, row, bucket)
-      - counters.effect(row, bucket, keys.fingerprint_of(hash, key), count_in(before, key))
-  prove held_back(without(after, key), hash, row, bucket)
-    == held_back(after, hash, row, bucket)
-      - counters.effect(row, bucket, keys.fingerprint_of(hash, key), count_in(after, key))
+  prove tracked_effect(without(before, key), hash, row, bucket)
+    == tracked_effect(before, hash, row, bucket)
+      - key_effect(hash, row, bucket, key, count_in(before, key))
+  prove tracked_effect(without(after, key), hash, row, bucket)
+    == tracked_effect(after, hash, row, bucket)
+      - key_effect(hash, row, bucket, key, count_in(after, key))
 }
 
 // Whether releasing all of the first sketch's keys would give the second's total and counters.
@@ -93,13 +89,12 @@ spec fn released_counter(sketch: Sketch, at: Int, bucket: Int) -> Int {
   require 0 <= at < sketch.shape.rows and 0 <= bucket < sketch.shape.buckets
 
   sketch.rows[at].counters[bucket]
-    + held_back(sketch.tracked, sketch.key_hash, sketch.rows[at], bucket)
+    + tracked_effect(sketch.tracked, sketch.key_hash, sketch.rows[at], bucket)
 }
 
-// What these counts would add to one counter.
-spec fn held_back(tracked: Counts, hash: KeyHash, row: Row, bucket: Int) -> Int {
-  tracked.entry_list()
-    .sum(entry => counters.effect(row, bucket, keys.fingerprint_of(hash, entry.key), entry.value))
+// What these counts would add to one counter, if their keys were released.
+spec fn tracked_effect(tracked: Counts, hash: KeyHash, row: Row, bucket: Int) -> Int {
+  tracked.entry_list().sum(entry => key_effect(hash, row, bucket, entry.key, entry.value))
 }
 
 fn without(take tracked: Counts, key: AnyKey) -> Counts {

@@ -40,9 +40,9 @@ pub fn insert_all_then_delete_all(edit sketch: Sketch, inserted: [Entry], delete
   prove deletions.sum(step => change(step)) == -deleted.sum(entry => entry.count)
   prove every row in sketch.rows {
     every bucket in 0..row.counters.size {
-      effect(sketch, row, bucket, insertions)
+      steps_effect(sketch, row, bucket, insertions)
           == inserted.sum(entry => entry_effect(sketch, row, bucket, entry))
-        and effect(sketch, row, bucket, deletions)
+        and steps_effect(sketch, row, bucket, deletions)
           == -deleted.sum(entry => entry_effect(sketch, row, bucket, entry))
     }
   }
@@ -69,20 +69,22 @@ pub fn insert_all_then_delete_all(edit sketch: Sketch, inserted: [Entry], delete
 
   prove every at, row in start.rows {
     every bucket in 0..row.counters.size {
-      effect(full, full.rows[at], bucket, deletions) == effect(start, row, bucket, deletions)
+      steps_effect(full, full.rows[at], bucket, deletions)
+        == steps_effect(start, row, bucket, deletions)
     }
   } by {
-    same_effect(full, start, at, bucket, deletions)
+    same_steps_effect(full, start, at, bucket, deletions)
   }
 
   proof equal_by_counts(sketch.tracked, start.tracked)
 }
 
-proof fn same_effect(ours: Sketch, theirs: Sketch, at: Int, bucket: Int, steps: [Step]) {
+proof fn same_steps_effect(ours: Sketch, theirs: Sketch, at: Int, bucket: Int, steps: [Step]) {
   require ours.shape == theirs.shape and 0 <= at < ours.shape.rows
   require every key: AnyKey { ours.tracked.has(key) == theirs.tracked.has(key) }
 
-  claim effect(ours, ours.rows[at], bucket, steps) == effect(theirs, theirs.rows[at], bucket, steps)
+  claim steps_effect(ours, ours.rows[at], bucket, steps)
+    == steps_effect(theirs, theirs.rows[at], bucket, steps)
 
   sum_same(
     steps,

@@ -110,10 +110,6 @@ spec fn Sketch.is_saved_as(self, saved: Saved) -> Bool {
     and every key, _ in @tracked { saved.tracked.any(each => each.key == key) }
 }
 
-spec fn Sketch.effect_on(self, row: Row, bucket: Int, key: AnyKey, copies: Int) -> Int {
-  counters.effect(row, bucket, keys.fingerprint_of(@key_hash, key), copies)
-}
-
 spec fn Sketch.is_frequency_of(
   self,
   key: AnyKey,

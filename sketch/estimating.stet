@@ -11,11 +11,11 @@ fn Sketch.rest_beside(self, other: Sketch) -> Rest {
   claim if @tracked.is_empty() { result.released.is_empty() }
   claim every row in @rows {
     every bucket in 0..row.counters.size {
-      rest.effect_of(result.released, row, bucket) == @tracked.entry_list().sum(entry => {
+      rest.released_effect(result.released, row, bucket) == @tracked.entry_list().sum(entry => {
         if other.tracked.has(entry.key) {
           0
         } else {
-          @effect_on(row, bucket, entry.key, entry.value)
+          key_effect(@key_hash, row, bucket, entry.key, entry.value)
         }
       })
     }
