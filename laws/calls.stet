@@ -9,6 +9,8 @@ fn make_call(edit sketch: Sketch, call: Call) {
   spec before = old sketch
   spec named = key_of(call)
 
+  // These two say what happens to the counts. They're all that `track_then_make_calls` needs, and
+  // `track_then_release_all` and `build_at_two_sizes` need them too.
   claim if succeeds {
     sketch.shape == before.shape and counts.only_differ_at(before.tracked, sketch.tracked, named)
   }
@@ -25,17 +27,9 @@ fn make_call(edit sketch: Sketch, call: Call) {
     }
   }
 
+  // These two say what happens to the total and the counters. `track_then_release_all` and
+  // `build_at_two_sizes` need them, since they compare whole sketches.
   claim if succeeds { sketch.total == before.total + added_to(named, call) }
-  claim if succeeds {
-    every at, row in before.rows {
-      every bucket in 0..row.counters.size {
-        released_counter(sketch, at, bucket)
-          == released_counter(before, at, bucket)
-            + key_effect(before.key_hash, row, bucket, named, added_to(named, call))
-      }
-    }
-  }
-
   claim if succeeds {
     fingerprint = keys.fingerprint_of(before.key_hash, named)
     every at, row in sketch.rows {
@@ -43,7 +37,6 @@ fn make_call(edit sketch: Sketch, call: Call) {
     }
   }
 
-  spec start = sketch
   match call {
     :step(step) => take_step(edit sketch, step)
     :track(key, none) => track_without_frequency(edit sketch, key)
@@ -51,21 +44,6 @@ fn make_call(edit sketch: Sketch, call: Call) {
     :track(:number(key), some(frequency)) => sketch.track_int(key, frequency)
     :release(:bytes(key)) => sketch.release(key)
     :release(:number(key)) => sketch.release_int(key)
-  }
-
-  prove every row in start.rows {
-    every bucket in 0..row.counters.size {
-      tracked_effect(sketch.tracked, start.key_hash, row, bucket)
-        == tracked_effect(start.tracked, start.key_hash, row, bucket) + key_effect(
-          start.key_hash,
-          row,
-          bucket,
-          key_of(call),
-          count_in(sketch.tracked, key_of(call)) - count_in(start.tracked, key_of(call)),
-        )
-    }
-  } by {
-    one_count_changes(start.tracked, sketch.tracked, key_of(call), start.key_hash, row, bucket)
   }
 }
 

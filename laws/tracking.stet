@@ -40,8 +40,8 @@ pub fn track_then_release_all(edit tracking: Sketch, edit plain: Sketch, calls: 
   for call in calls {
     invariant plain.tracked.is_empty() and releases_to(tracking, plain)
 
-    make_call(edit tracking, call)
-    if call is :step(_) { make_call(edit plain, call) }
+    make_releasable_call(edit tracking, call)
+    if call is :step(_) { make_releasable_call(edit plain, call) }
   }
 
   listed = tracking.tracked_keys()
@@ -51,7 +51,36 @@ pub fn track_then_release_all(edit tracking: Sketch, edit plain: Sketch, calls: 
       any at in done..listed.size { listed[at].key == key }
     }
 
-    make_call(edit tracking, :release(each.key))
+    make_releasable_call(edit tracking, :release(each.key))
+  }
+}
+
+// Makes a call, and shows that only an insertion or a deletion changes the counters that releasing
+// every key would leave.
+fn make_releasable_call(edit sketch: Sketch, call: Call) {
+  spec before = old sketch
+  spec named = key_of(call)
+
+  claim if succeeds {
+    every at, row in before.rows {
+      every bucket in 0..row.counters.size {
+        released_counter(sketch, at, bucket)
+          == released_counter(before, at, bucket)
+            + key_effect(before.key_hash, row, bucket, named, added_to(named, call))
+      }
+    }
+  }
+
+  make_call(edit sketch, call)
+  spec gained = count_in(sketch.tracked, named) - count_in(before.tracked, named)
+  prove every row in before.rows {
+    every bucket in 0..row.counters.size {
+      tracked_effect(sketch.tracked, before.key_hash, row, bucket)
+        == tracked_effect(before.tracked, before.key_hash, row, bucket)
+          + key_effect(before.key_hash, row, bucket, named, gained)
+    }
+  } by {
+    one_count_changes(before.tracked, sketch.tracked, named, before.key_hash, row, bucket)
   }
 }
 
