@@ -10,5 +10,5 @@ import bytes
 import ./counters { Row }
 import ./counts { Counts }
 import ./hashing { Fingerprint, KeyHash }
-import ./joinsize { AnyKey, CannotShrink, Count, Saved, Shape, Sketch, TrackedKey }
+import ./joinsize { AnyKey, CannotShrink, Count, Shape, Sketch, TrackedKey }
 import ./keys { key_effect }

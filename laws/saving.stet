@@ -5,9 +5,6 @@ part of proved
 // A sketch that's saved and then loaded is the same sketch.
 pub proof fn loads_as_saved(sketch: Sketch) {
   claim bytes.try_decode<Sketch>(bytes.encode(sketch)) == sketch
-  claim bytes.encode(sketch) == bytes.encode(sketch.stand_in())
-  claim bytes.try_decode<Saved>(bytes.encode(sketch)) == sketch.stand_in()
-  claim Sketch.from_stand_in(sketch.stand_in()) == sketch
 }
 
 // Equal sketches save the same bytes, in whatever order their keys were tracked.

@@ -3,7 +3,7 @@
 import bytes
 import codec
 import joinsize { Saved, Shape, Sketch, TrackedKey }
-import ./helpers { counted, least, load, most, saved_and_loaded, usual_shape }
+import ./helpers { counted, least, load, most, saved_and_loaded, sketch_of, usual_shape }
 
 test "a saved sketch loads, and carries on as the original would" (seed: u64, keys: List<Text>) {
   var sketch = Sketch(Shape { seed, rows: 3, buckets: 5 })
@@ -86,6 +86,19 @@ test "a sketch that an earlier release saved still loads, and its keys can be de
   sketch.delete("apple", 10)
   sketch.insert_int(42, 1000)
   expect sketch == Sketch(Shape { seed: 0xfedc_ba98_7654_3210, rows: 2, buckets: 3 })
+}
+
+test "a sketch that tracks keys saves the bytes that it always has, which are its Saved's" {
+  shape = Shape { seed: 2027, rows: 2, buckets: 3 }
+  var sketch = sketch_of([("guest", 1000), ("ann", 30)], ["guest"], shape)
+  sketch.track_int(7, -2)
+  expect codec.hex(bytes.encode(sketch))
+    == "84d1036b33e5442d9662ec0300e400ec0300e000a20279a045e4c1766b0721c1b5b545677565737419e80383c502af99e9ec030219eb07190604"
+
+  counters: List<List<Int>> = [sketch.counters(0), sketch.counters(1)]
+  saved = Saved { shape, total: 1030, counters, tracked: sketch.tracked_keys() }
+  expect bytes.encode(sketch) == bytes.encode(saved)
+  expect bytes.try_decode<Saved>(bytes.encode(sketch)) == saved
 }
 
 test "tracked keys are saved, and the order that they were tracked in isn't" {
