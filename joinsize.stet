@@ -263,29 +263,11 @@ pub fn Sketch.join_size(
   confidence: Confidence = default_confidence,
 ) -> Estimate fails Mismatch {
   claim fails == (@shape != other.shape)
-  claim if succeeds { result.is_labeled_correctly() }
-  claim if succeeds {
-    (ours, theirs) = (@rest_beside(other), other.rest_beside(self))
-    largest = (ours.median_of_products(ours) * theirs.median_of_products(theirs)).sqrt()
-    margin = margins.margin(largest, @error_at((1.0 - confidence) / 3.0))
-    result.reports(
-      counts.plus_products(ours.median_of_products(theirs), @tracked, other.tracked),
-      margin,
-    )
-  }
-
-  claim if succeeds and @tracked.is_empty() and other.tracked.is_empty() {
-    largest = (@median_of_products(self) * other.median_of_products(other)).sqrt()
-    margin = margins.margin(largest, @error_at((1.0 - confidence) / 3.0))
-    result.reports(@median_of_products(other), margin)
-  }
+  claim if succeeds { @is_join_size_with(other, confidence, result) }
 
   @check_matches(other)
   error = margins.relative_error(@shape.rows, @shape.buckets, join_risk(confidence))
   (ours, theirs) = (@rest_beside(other), other.rest_beside(self))
-  proof reads_rows_alone(self, other)
-  proof reads_rows_alone(self, self)
-  proof reads_rows_alone(other, other)
   scale = (ours.median_product(ours) * theirs.median_product(theirs)).sqrt()
   size = counts.plus_products(ours.median_product(theirs), @tracked, other.tracked)
   estimates.label(size, margins.margin(scale, error))
@@ -331,24 +313,10 @@ pub fn Sketch.skew(self, confidence: Confidence = default_confidence) -> Estimat
 pub fn Sketch.distance(self, other: Sketch, confidence: Confidence = default_confidence) -> Estimate
     fails Mismatch {
   claim fails == (@shape != other.shape)
-  claim if succeeds { result.is_labeled_correctly() }
-  claim if succeeds {
-    median = @rest_beside(other).median_of_squared_differences(other.rest_beside(self))
-    whole = counts.plus_squared_differences(median, @tracked, other.tracked)
-    result.reports(
-      whole.sqrt(),
-      margins.partial_root_margin(whole, median, @error_at(1.0 - confidence)),
-    )
-  }
-
-  claim if succeeds and @tracked.is_empty() and other.tracked.is_empty() {
-    median = @median_of_squared_differences(other)
-    result.reports(median.sqrt(), margins.root_margin(median, @error_at(1.0 - confidence)))
-  }
+  claim if succeeds { @is_distance_from(other, confidence, result) }
 
   @check_matches(other)
   error = margins.relative_error(@shape.rows, @shape.buckets, 1.0 - confidence)
-  proof reads_rows_alone(self, other)
   square = @rest_beside(other).median_squared_difference(other.rest_beside(self))
   whole = counts.plus_squared_differences(square, @tracked, other.tracked)
   estimates.label(whole.sqrt(), margins.partial_root_margin(whole, square, error))

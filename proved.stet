@@ -1,7 +1,7 @@
 // Laws about several calls. This module is only here for its proofs, and users can't import it.
 
 // Each of these has the laws on one subject, which are `pub`, and then the helpers that they need.
-part laws/undoing, laws/order, laws/tracking, laws/shrinking, laws/saving
+part laws/undoing, laws/order, laws/tracking, laws/shrinking, laws/saving, laws/estimating
 
 // These have the helpers that several subjects share.
 part laws/steps, laws/calls
@@ -10,5 +10,7 @@ import bytes
 import ./counters { Row }
 import ./counts { Counts }
 import ./hashing { Fingerprint, KeyHash }
-import ./joinsize { AnyKey, CannotShrink, Count, Shape, Sketch, TrackedKey }
+import ./joinsize { AnyKey, CannotShrink, Confidence, Count, Shape, Sketch, TrackedKey }
 import ./keys { key_effect }
+import ./margins
+import ./rest { Rest }

@@ -110,6 +110,36 @@ spec fn Sketch.is_saved_as(self, saved: Saved) -> Bool {
     and every key, _ in @tracked { saved.tracked.any(each => each.key == key) }
 }
 
+// The margin rests on three medians, so each gets a third of the risk.
+spec fn Sketch.is_join_size_with(
+  self,
+  other: Sketch,
+  confidence: Confidence,
+  estimate: Estimate,
+) -> Bool {
+  require @shape == other.shape
+
+  (ours, theirs) = (@rest_beside(other), other.rest_beside(self))
+  size = counts.plus_products(ours.median_of_products(theirs), @tracked, other.tracked)
+  largest = (ours.median_of_products(ours) * theirs.median_of_products(theirs)).sqrt()
+  margin = margins.margin(largest, @error_at((1.0 - confidence) / 3.0))
+  estimate.is_labeled_correctly() and estimate.reports(size, margin)
+}
+
+spec fn Sketch.is_distance_from(
+  self,
+  other: Sketch,
+  confidence: Confidence,
+  estimate: Estimate,
+) -> Bool {
+  require @shape == other.shape
+
+  median = @rest_beside(other).median_of_squared_differences(other.rest_beside(self))
+  whole = counts.plus_squared_differences(median, @tracked, other.tracked)
+  margin = margins.partial_root_margin(whole, median, @error_at(1.0 - confidence))
+  estimate.is_labeled_correctly() and estimate.reports(whole.sqrt(), margin)
+}
+
 spec fn Sketch.is_frequency_of(
   self,
   key: AnyKey,
@@ -131,14 +161,14 @@ spec fn Sketch.is_hot(self, key: AnyKey, confidence: Confidence) -> Bool {
   not @tracked.has(key) and @frequency_of(key, confidence) is :about(_)
 }
 
-// This is the brief's estimate: multiply matching counters, and take the median across the rows.
-spec fn Sketch.median_of_products(self, other: Sketch) -> F64 {
+// The plain estimate of a join: multiply matching counters, and take the median across the rows.
+internal spec fn Sketch.median_of_products(self, other: Sketch) -> F64 {
   require @shape == other.shape
 
   margins.median_of(range_list(0, @shape.rows).map(at => @rows[at].sum_of_products(other.rows[at])))
 }
 
-spec fn Sketch.median_of_squared_differences(self, other: Sketch) -> F64 {
+internal spec fn Sketch.median_of_squared_differences(self, other: Sketch) -> F64 {
   require @shape == other.shape
 
   margins.median_of(range_list(0, @shape.rows)
@@ -146,20 +176,6 @@ spec fn Sketch.median_of_squared_differences(self, other: Sketch) -> F64 {
 }
 
 // A margin is worked out for the rows and buckets that the sketch really has.
-spec fn Sketch.error_at(self, risk: F64) -> F64 {
+internal spec fn Sketch.error_at(self, risk: F64) -> F64 {
   margins.relative_error(@rows.size, @rows[0].counters.size, risk)
-}
-
-// So the estimates of sketches that track nothing are the brief's.
-proof fn reads_rows_alone(ours: Sketch, theirs: Sketch) {
-  require ours.shape == theirs.shape
-
-  spec our_rest = Rest { rows: ours.rows, released: [] }
-  spec their_rest = Rest { rows: theirs.rows, released: [] }
-
-  claim identical(our_rest.median_of_products(their_rest), ours.median_of_products(theirs))
-  claim identical(
-    our_rest.median_of_squared_differences(their_rest),
-    ours.median_of_squared_differences(theirs),
-  )
 }
