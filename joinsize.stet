@@ -266,26 +266,26 @@ pub fn Sketch.join_size(
   claim if succeeds { @is_join_size_with(other, confidence, result) }
 
   @check_matches(other)
-  error = margins.relative_error(@shape.rows, @shape.buckets, join_risk(confidence))
+  error = @shape.relative_error(join_risk(confidence))
   (ours, theirs) = (@rest_beside(other), other.rest_beside(self))
-  scale = (ours.median_product(ours) * theirs.median_product(theirs)).sqrt()
-  size = counts.plus_products(ours.median_product(theirs), @tracked, other.tracked)
+  scale = (ours.median_sum(ours, :product) * theirs.median_sum(theirs, :product)).sqrt()
+  size = counts.plus_products(ours.median_sum(theirs, :product), @tracked, other.tracked)
   estimates.label(size, margins.margin(scale, error))
 }
 
 // Estimates how many pairs the stream would form with itself, which is the sum of its squared
 // frequencies. Tracked keys contribute exactly.
 pub fn Sketch.self_join_size(self, confidence: Confidence = default_confidence) -> Estimate {
-  spec median = @median_of_products(self)
+  spec median = @plain_join_spec(self)
 
   claim result.is_labeled_correctly()
   claim result.reports(
     counts.plus_products(median, @tracked, @tracked),
-    margins.margin(median, @error_at(1.0 - confidence)),
+    margins.margin(median, @relative_error_spec(1.0 - confidence)),
   )
   claim if @tracked.is_empty() { identical(result.interval().value, median) }
 
-  error = margins.relative_error(@shape.rows, @shape.buckets, 1.0 - confidence)
+  error = @shape.relative_error(1.0 - confidence)
   size = @untracked_self_join()
   estimates.label(counts.plus_products(size, @tracked, @tracked), margins.margin(size, error))
 }
@@ -316,8 +316,8 @@ pub fn Sketch.distance(self, other: Sketch, confidence: Confidence = default_con
   claim if succeeds { @is_distance_from(other, confidence, result) }
 
   @check_matches(other)
-  error = margins.relative_error(@shape.rows, @shape.buckets, 1.0 - confidence)
-  square = @rest_beside(other).median_squared_difference(other.rest_beside(self))
+  error = @shape.relative_error(1.0 - confidence)
+  square = @rest_beside(other).median_sum(other.rest_beside(self), :squared_difference)
   whole = counts.plus_squared_differences(square, @tracked, other.tracked)
   estimates.label(whole.sqrt(), margins.partial_root_margin(whole, square, error))
 }

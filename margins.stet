@@ -32,11 +32,15 @@ pub fn root_margin(square: F64, error: F64) -> F64 {
 // The same for the root of `whole`, of which only `square` is estimated and the rest is exact. The
 // upper side is still the longer one.
 pub fn partial_root_margin(whole: F64, square: F64, error: F64) -> F64 {
-  if not (whole > square and error < 1.0) { return root_margin(square, error) }
-
-  // Subtracting the two roots would lose a margin that's small beside the exact part.
-  extra = margin(square, error)
-  extra / ((whole + extra).sqrt() + whole.sqrt())
+  if whole > square and error < 1.0 {
+    // Subtracting the two roots would lose a margin that's small beside the exact part.
+    extra = margin(square, error)
+    extra / ((whole + extra).sqrt() + whole.sqrt())
+  } else {
+    // Either there's no exact part, or the margin is infinite whatever that is. The division above
+    // could then be 0 / 0, or infinity / infinity.
+    root_margin(square, error)
+  }
 }
 
 // How many buckets bring a margin down to this fraction of its scale. It undoes `margin` and then
@@ -75,7 +79,7 @@ fn median_risk(rows: Int, miss_chance: F64) -> F64 {
 pub fn median(take values: List<F64>) -> F64 {
   require values.size > 0
 
-  claim identical(result, median_of(old values))
+  claim identical(result, median_spec(old values))
 
   values.sort_by(value => value)
   (values[(values.size - 1) / 2] + values[values.size / 2]) / 2.0
@@ -97,7 +101,7 @@ pub proof fn minority_is_outvoted(values: [F64], low: F64, high: F64) {
 
 // The claims are written in terms of these definitions.
 
-pub spec fn median_of(values: [F64]) -> F64 {
+pub spec fn median_spec(values: [F64]) -> F64 {
   require values.size > 0
 
   (lower, upper) = middle_two(values)

@@ -13,45 +13,44 @@ pub data Released { key: Fingerprint, count: Int }
 // It has room for a counter and any number of counts, so that reading them never overflows.
 type WideCounter = i128 where -(1 << 120) <= it <= 1 << 120
 
-pub fn Rest.median_product(self, other: Rest) -> F64 {
+// What a row's sum adds up for each pair of matching counters. Products estimate a join, and
+// squared differences the square of a distance.
+pub type Term = product | squared_difference
+
+// Returns the median of the rows' sums. It's inline, so that each caller only pays for its own
+// term.
+pub inline fn Rest.median_sum(self, other: Rest, term: Term) -> F64 {
   proved require @lines_up(other)
 
-  claim identical(result, @median_of_products(other))
+  claim identical(result, @median_sum_spec(other, term))
 
-  margins.median(List.filled_by(@rows.size, at => @sum_of_products(other, at)))
+  margins.median(List.filled_by(@rows.size, at => @row_sum(other, term, at)))
 }
 
-pub fn Rest.median_squared_difference(self, other: Rest) -> F64 {
-  proved require @lines_up(other)
-
-  claim identical(result, @median_of_squared_differences(other))
-
-  margins.median(List.filled_by(@rows.size, at => @sum_of_squared_differences(other, at)))
-}
-
-// With nothing released, these two read the rows where they are, which is far faster. Otherwise
-// they do the same sums on wider copies, and so give just what releasing the keys would have.
-fn Rest.sum_of_products(self, other: Rest, at: Size) -> F64 {
+// With nothing released, this reads the rows where they are, which is far faster. Otherwise it does
+// the same sum on wider copies, and so gives just what releasing the keys would have.
+inline fn Rest.row_sum(self, other: Rest, term: Term, at: Size) -> F64 {
   proved require @lines_up(other) and at < @rows.size
 
   if @released.is_empty() and other.released.is_empty() {
-    return @rows[at].sum_of_products(other.rows[at])
+    return match term {
+      :product => @rows[at].sum_of_products(other.rows[at])
+      :squared_difference => @rows[at].sum_of_squared_differences(other.rows[at])
+    }
   }
 
-  math.sum_of_pairs(@wide_row(at), other.wide_row(at), (ours, theirs) => F64(ours) * F64(theirs))
+  math.sum_of_pairs(@wide_row(at), other.wide_row(at), (ours, theirs) => term.of(ours, theirs))
 }
 
-fn Rest.sum_of_squared_differences(self, other: Rest, at: Size) -> F64 {
-  proved require @lines_up(other) and at < @rows.size
-
-  if @released.is_empty() and other.released.is_empty() {
-    return @rows[at].sum_of_squared_differences(other.rows[at])
+fn Term.of(self, ours: WideCounter, theirs: WideCounter) -> F64 {
+  match self {
+    :product => F64(ours) * F64(theirs)
+    :squared_difference => {
+      // It subtracts before it rounds, so that a small difference between huge counters isn't lost.
+      difference = F64(ours - theirs)
+      difference * difference
+    }
   }
-
-  math.sum_of_pairs(@wide_row(at), other.wide_row(at), (ours, theirs) => {
-    difference = F64(ours - theirs)
-    difference * difference
-  })
 }
 
 fn Rest.wide_row(self, at: Size) -> List<WideCounter> {
@@ -88,14 +87,8 @@ pub spec fn released_effect(released: [Released], row: Row, bucket: Int) -> Int 
   released.sum(each => counters.effect(row, bucket, each.key, each.count))
 }
 
-pub spec fn Rest.median_of_products(self, other: Rest) -> F64 {
+pub spec fn Rest.median_sum_spec(self, other: Rest, term: Term) -> F64 {
   require @lines_up(other)
 
-  margins.median_of(range_list(0, @rows.size).map(at => @sum_of_products(other, at)))
-}
-
-pub spec fn Rest.median_of_squared_differences(self, other: Rest) -> F64 {
-  require @lines_up(other)
-
-  margins.median_of(range_list(0, @rows.size).map(at => @sum_of_squared_differences(other, at)))
+  margins.median_spec(range_list(0, @rows.size).map(at => @row_sum(other, term, at)))
 }

@@ -6,10 +6,10 @@ part of proved
 pub proof fn untracked_join_is_plain(ours: Sketch, theirs: Sketch, confidence: Confidence) {
   require ours.shape == theirs.shape and ours.tracked.is_empty() and theirs.tracked.is_empty()
 
-  spec largest = (ours.median_of_products(ours) * theirs.median_of_products(theirs)).sqrt()
-  spec margin = margins.margin(largest, ours.error_at((1.0 - confidence) / 3.0))
+  spec largest = (ours.plain_join_spec(ours) * theirs.plain_join_spec(theirs)).sqrt()
+  spec margin = margins.margin(largest, ours.relative_error_spec((1.0 - confidence) / 3.0))
 
-  claim ours.join_size(theirs, confidence).reports(ours.median_of_products(theirs), margin)
+  claim ours.join_size(theirs, confidence).reports(ours.plain_join_spec(theirs), margin)
 
   reads_rows_alone(ours, theirs)
   reads_rows_alone(ours, ours)
@@ -20,8 +20,8 @@ pub proof fn untracked_join_is_plain(ours: Sketch, theirs: Sketch, confidence: C
 pub proof fn untracked_distance_is_plain(ours: Sketch, theirs: Sketch, confidence: Confidence) {
   require ours.shape == theirs.shape and ours.tracked.is_empty() and theirs.tracked.is_empty()
 
-  spec median = ours.median_of_squared_differences(theirs)
-  spec margin = margins.root_margin(median, ours.error_at(1.0 - confidence))
+  spec median = ours.plain_squared_distance_spec(theirs)
+  spec margin = margins.root_margin(median, ours.relative_error_spec(1.0 - confidence))
 
   claim ours.distance(theirs, confidence).reports(median.sqrt(), margin)
 
@@ -35,9 +35,9 @@ proof fn reads_rows_alone(ours: Sketch, theirs: Sketch) {
   spec our_rest = Rest { rows: ours.rows, released: [] }
   spec their_rest = Rest { rows: theirs.rows, released: [] }
 
-  claim identical(our_rest.median_of_products(their_rest), ours.median_of_products(theirs))
+  claim identical(our_rest.median_sum_spec(their_rest, :product), ours.plain_join_spec(theirs))
   claim identical(
-    our_rest.median_of_squared_differences(their_rest),
-    ours.median_of_squared_differences(theirs),
+    our_rest.median_sum_spec(their_rest, :squared_difference),
+    ours.plain_squared_distance_spec(theirs),
   )
 }

@@ -1,5 +1,6 @@
 // The definitions that a Sketch's claims are written in. None of this is built, and it's kept apart
-// from the code that it judges, so that one slip can't change both.
+// from the code that it judges, so that one slip can't change both. Here and in the other modules,
+// a name that ends in `_spec` is the claims' own version of a number that the code works out.
 
 part of joinsize
 
@@ -120,9 +121,9 @@ spec fn Sketch.is_join_size_with(
   require @shape == other.shape
 
   (ours, theirs) = (@rest_beside(other), other.rest_beside(self))
-  size = counts.plus_products(ours.median_of_products(theirs), @tracked, other.tracked)
-  largest = (ours.median_of_products(ours) * theirs.median_of_products(theirs)).sqrt()
-  margin = margins.margin(largest, @error_at((1.0 - confidence) / 3.0))
+  size = counts.plus_products(ours.median_sum_spec(theirs, :product), @tracked, other.tracked)
+  largest = (ours.median_sum_spec(ours, :product) * theirs.median_sum_spec(theirs, :product)).sqrt()
+  margin = margins.margin(largest, @relative_error_spec((1.0 - confidence) / 3.0))
   estimate.is_labeled_correctly() and estimate.reports(size, margin)
 }
 
@@ -134,9 +135,9 @@ spec fn Sketch.is_distance_from(
 ) -> Bool {
   require @shape == other.shape
 
-  median = @rest_beside(other).median_of_squared_differences(other.rest_beside(self))
+  median = @rest_beside(other).median_sum_spec(other.rest_beside(self), :squared_difference)
   whole = counts.plus_squared_differences(median, @tracked, other.tracked)
-  margin = margins.partial_root_margin(whole, median, @error_at(1.0 - confidence))
+  margin = margins.partial_root_margin(whole, median, @relative_error_spec(1.0 - confidence))
   estimate.is_labeled_correctly() and estimate.reports(whole.sqrt(), margin)
 }
 
@@ -150,9 +151,9 @@ spec fn Sketch.is_frequency_of(
     some(count) => estimate.reports(F64(count), 0.0)
     none => {
       fingerprint = keys.fingerprint_of(@key_hash, key)
-      median = margins.median_of(@rows.map(row => row.signed_counter(fingerprint)))
-      error = @error_at((1.0 - confidence) / 3.0)
-      estimate.reports(median, margins.margin(@median_of_products(self).sqrt(), error))
+      median = margins.median_spec(@rows.map(row => row.signed_counter(fingerprint)))
+      error = @relative_error_spec((1.0 - confidence) / 3.0)
+      estimate.reports(median, margins.margin(@plain_join_spec(self).sqrt(), error))
     }
   }
 }
@@ -162,20 +163,23 @@ spec fn Sketch.is_hot(self, key: AnyKey, confidence: Confidence) -> Bool {
 }
 
 // The plain estimate of a join: multiply matching counters, and take the median across the rows.
-internal spec fn Sketch.median_of_products(self, other: Sketch) -> F64 {
+internal spec fn Sketch.plain_join_spec(self, other: Sketch) -> F64 {
   require @shape == other.shape
 
-  margins.median_of(range_list(0, @shape.rows).map(at => @rows[at].sum_of_products(other.rows[at])))
+  margins.median_spec(
+    range_list(0, @shape.rows).map(at => @rows[at].sum_of_products(other.rows[at]))
+  )
 }
 
-internal spec fn Sketch.median_of_squared_differences(self, other: Sketch) -> F64 {
+// The same for the square of a distance.
+internal spec fn Sketch.plain_squared_distance_spec(self, other: Sketch) -> F64 {
   require @shape == other.shape
 
-  margins.median_of(range_list(0, @shape.rows)
+  margins.median_spec(range_list(0, @shape.rows)
     .map(at => { @rows[at].sum_of_squared_differences(other.rows[at]) }))
 }
 
 // A margin is worked out for the rows and buckets that the sketch really has.
-internal spec fn Sketch.error_at(self, risk: F64) -> F64 {
+internal spec fn Sketch.relative_error_spec(self, risk: F64) -> F64 {
   margins.relative_error(@rows.size, @rows[0].counters.size, risk)
 }

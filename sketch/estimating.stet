@@ -2,6 +2,9 @@
 
 part of joinsize
 
+// How far off the median of this shape's rows can be, as a share of the estimate's scale.
+fn Shape.relative_error(self, risk: F64) -> F64 { margins.relative_error(@rows, @buckets, risk) }
+
 // A join's margin rests on three medians, which share the risk: its own, and each side's self-join.
 fn join_risk(confidence: Confidence) -> F64 { (1.0 - confidence) / 3.0 }
 
@@ -27,10 +30,10 @@ fn Sketch.rest_beside(self, other: Sketch) -> Rest {
 }
 
 fn Sketch.untracked_self_join(self) -> F64 {
-  claim identical(result, @median_of_products(self))
+  claim identical(result, @plain_join_spec(self))
 
   untracked = Rest { rows: @rows, released: [] }
-  untracked.median_product(untracked)
+  untracked.median_sum(untracked, :product)
 }
 
 fn Sketch.frequency_of(self, key: AnyKey, confidence: Confidence) -> Estimate {
@@ -48,6 +51,6 @@ fn Sketch.median_counter(self, key: AnyKey) -> F64 {
 // A key's frequency is the size of a join with one copy of it, whose own self-join size is 1. So it
 // has that join's margin, which is the same for every key.
 fn Sketch.frequency_margin(self, confidence: Confidence) -> F64 {
-  error = margins.relative_error(@shape.rows, @shape.buckets, join_risk(confidence))
+  error = @shape.relative_error(join_risk(confidence))
   margins.margin(@untracked_self_join().sqrt(), error)
 }
