@@ -71,6 +71,9 @@ fn split(number: i128) -> [F64; 2] {
 
 // The claims are written in terms of these definitions. Their arithmetic is exact.
 
+// A key that isn't tracked has no copies outside the counters.
+pub spec fn count_in(tracked: Counts, key: AnyKey) -> Int { tracked.get(key) else 0 }
+
 pub spec fn have_same_keys(ours: Counts, theirs: Counts) -> Bool {
   (every key, _ in ours { theirs.has(key) }) and every key, _ in theirs { ours.has(key) }
 }

@@ -32,15 +32,18 @@ pub fn Interval.has(self, answer: F64) -> Bool { @low() <= answer <= @high() }
 pub Interval is Shown {
   fn text(self) -> Text {
     if not @margin.is_finite() { return "{@value.to_fixed(0)} ± infinity" }
+    if @margin == 0.0 { return "{exact_text(@value)} ± 0" }
 
-    // A margin of 0 wouldn't cover any rounding. A whole value is left to `to_fixed`, which prints
-    // all of a large one's digits, where this would end it in zeros.
-    if @margin == 0.0 and @value != @value.trunc() { return "{@value.without_exponent()} ± 0" }
-
-    // This shows at least two digits of the margin.
-    places = if @margin > 0.0 { (1.0 - @margin.log10().floor()).to_int_clamped(0, 100) } else { 0 }
+    // Both numbers get enough places to show two digits of the margin.
+    places = (1.0 - @margin.log10().floor()).to_int_clamped(0, 100)
     "{@value.to_fixed(places)} ± {@margin.to_fixed(places)}"
   }
+}
+
+// Prints a value without rounding it. `without_exponent` would end a large whole number in zeros,
+// whereas `to_fixed` prints all its digits.
+fn exact_text(value: F64) -> Text {
+  if value == value.trunc() { value.to_fixed(0) } else { value.without_exponent() }
 }
 
 pub Estimate is Shown {

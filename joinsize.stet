@@ -161,14 +161,14 @@ pub fn Sketch.track_int(edit self, key: Int, frequency: Int? = none) fails Overf
 // Stops tracking a key that's text or bytes, and puts its count back into the counters. It does
 // nothing if the key isn't tracked.
 pub fn Sketch.release(edit self, key: [u8]) fails Overflow {
-  claim @is_recounted_from(old self, :bytes(key), none, succeeds)
+  claim @is_released_from(old self, :bytes(key), succeeds)
 
   @release_key(:bytes(key))
 }
 
 // Releases a key that's a number, as `release` does one that's text.
 pub fn Sketch.release_int(edit self, key: Int) fails Overflow {
-  claim @is_recounted_from(old self, :number(key), none, succeeds)
+  claim @is_released_from(old self, :number(key), succeeds)
 
   @release_key(:number(key))
 }

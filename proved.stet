@@ -8,7 +8,7 @@ part laws/steps, laws/calls
 
 import bytes
 import ./counters { Row }
-import ./counts { Counts }
+import ./counts { Counts, count_in }
 import ./hashing { Fingerprint, KeyHash }
 import ./joinsize { AnyKey, CannotShrink, Confidence, Count, Shape, Sketch, TrackedKey }
 import ./keys { key_effect }

@@ -104,8 +104,6 @@ spec fn count_moved(start: Counts, now: Counts, key: AnyKey, by_copies: Int) -> 
   }
 }
 
-spec fn count_in(tracked: Counts, key: AnyKey) -> Int { tracked.get(key) else 0 }
-
 // What these steps add to one counter.
 spec fn steps_effect(sketch: Sketch, row: Row, bucket: Int, steps: [Step]) -> Int {
   steps.sum(step => step_effect(sketch, row, bucket, step))

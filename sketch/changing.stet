@@ -7,9 +7,9 @@ fn Sketch.update_bytes(edit self, key: [u8], change: Change) fails Overflow {
   claim @is_updated_from(old self, :bytes(key), change, succeeds)
 
   if @tracked.is_empty() {
-    @update_counters(@key_hash.of_bytes(key), change)
+    @add_to_counters(@key_hash.of_bytes(key), change)
   } else {
-    @update(:bytes(key), change)
+    @add_to_count_or_counters(:bytes(key), change)
   }
 }
 
@@ -17,22 +17,26 @@ fn Sketch.update_int(edit self, key: Int, change: Change) fails Overflow {
   claim @is_updated_from(old self, :number(key), change, succeeds)
 
   if @tracked.is_empty() {
-    @update_counters(@key_hash.of_int(key), change)
+    @add_to_counters(@key_hash.of_int(key), change)
   } else {
-    @update(:number(key), change)
+    @add_to_count_or_counters(:number(key), change)
   }
 }
 
-fn Sketch.update(edit self, key: AnyKey, change: Change) fails Overflow {
+// A tracked key's copies go to its count, and any other key's go to the counters.
+fn Sketch.add_to_count_or_counters(edit self, key: AnyKey, change: Change) fails Overflow {
   claim @is_updated_from(old self, key, change, succeeds)
 
-  edit count = @tracked.get(key) else return @update_counters(key.fingerprint(@key_hash), change)
-  total = @total.checked_add(change) else fail Overflow {}
-  count = count.checked_add(change) else fail Overflow {}
-  @total = total
+  if edit @tracked.get(key) is some(count) {
+    total = @total.checked_add(change) else fail Overflow {}
+    count = count.checked_add(change) else fail Overflow {}
+    @total = total
+  } else {
+    @add_to_counters(key.fingerprint(@key_hash), change)
+  }
 }
 
-fn Sketch.update_counters(edit self, key: Fingerprint, change: Change) fails Overflow {
+fn Sketch.add_to_counters(edit self, key: Fingerprint, change: Change) fails Overflow {
   claim succeeds == (counters.fits(old @total + change) and (old self).rows_have_room(key, change))
   claim if succeeds {
     @total == old @total + change and @has_rows_moved_from(old self, key, change)
@@ -58,7 +62,7 @@ fn Sketch.track_key(edit self, take key: AnyKey, frequency: Int?) fails Overflow
 }
 
 fn Sketch.release_key(edit self, key: AnyKey) fails Overflow {
-  claim @is_recounted_from(old self, key, none, succeeds)
+  claim @is_released_from(old self, key, succeeds)
 
   count = @tracked.get(key) else return
   if not counters.add_key_wide(edit @rows, key.fingerprint(@key_hash), count) { fail Overflow {} }

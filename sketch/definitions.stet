@@ -50,22 +50,39 @@ spec fn Sketch.is_tracking_from(
   }
 }
 
-// Tracking gives a key a new count, and releasing gives it none. The counters take the difference.
+// The key gets this count, and the counters take the difference from the one that it had.
 spec fn Sketch.is_recounted_from(
   self,
   before: Sketch,
   key: AnyKey,
-  count: Int?,
+  count: Int,
+  is_accepted: Bool,
+) -> Bool {
+  @is_transferred_from(before, key, counts.count_in(before.tracked, key) - count, is_accepted)
+    and if is_accepted { @tracked.get(key) == count }
+}
+
+// The key is no longer tracked, and the counters take all of its count.
+spec fn Sketch.is_released_from(self, before: Sketch, key: AnyKey, is_accepted: Bool) -> Bool {
+  @is_transferred_from(before, key, counts.count_in(before.tracked, key), is_accepted)
+    and if is_accepted { not @tracked.has(key) }
+}
+
+// Copies of a key go into the counters if and only if there's room for them. The total and the
+// other keys' counts are left alone, and a refusal changes nothing.
+spec fn Sketch.is_transferred_from(
+  self,
+  before: Sketch,
+  key: AnyKey,
+  copies: Int,
   is_accepted: Bool,
 ) -> Bool {
   fingerprint = keys.fingerprint_of(before.key_hash, key)
-  difference = (before.tracked.get(key) else 0) - (count else 0)
-  is_accepted == before.rows_have_room(fingerprint, difference)
+  is_accepted == before.rows_have_room(fingerprint, copies)
     and if is_accepted {
       @total == before.total
-        and @has_rows_moved_from(before, fingerprint, difference)
+        and @has_rows_moved_from(before, fingerprint, copies)
         and counts.only_differ_at(before.tracked, @tracked, key)
-        and @tracked.get(key) == count
     } else {
       self == before
     }

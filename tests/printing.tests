@@ -19,6 +19,11 @@ test "an estimate prints its margin and its label" {
   expect "{near_zero(8.0, F64.infinity())}" == "indistinguishable from zero (8 ± infinity)"
 }
 
+// No estimate has such a margin, but a caller can build an Interval of its own.
+test "a negative margin prints with no decimal places" {
+  expect "{Interval { value: 1.25, margin: -0.75 }}" == "1 ± -1"
+}
+
 fn printed_exactly(value: F64) -> Text {
   (number, margin) = "{Interval { value, margin: 0.0 }}".cut_text(" ± ")
   expect margin == "0"
