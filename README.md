@@ -1,12 +1,18 @@
 # joinsize
-Estimates how many rows a join would have, without running it. Each table feeds its keys into a
-sketch of a fixed size, 288 KiB by default, and can delete them again. Two sketches then give the size
-of their join and the distance between their frequencies, and one gives its table's skew. Every
-estimate comes with an error margin, and [hot keys](#hot-keys) can be found and counted exactly to
-narrow it. A large sketch can be [shrunk](#shrinking) to meet a smaller one. The method is known as
-Fast-AGMS.
+This package estimates how many rows a join would have, without running the join. A query planner can
+use it to learn whether the result will have thousands of rows or trillions.
 
-Add it to your program with `stet add PATH_TO_THIS_FOLDER local/joinsize`.
+Each table feeds its keys into a *sketch*, which is a summary of a fixed size, 288 KiB by default, and
+can delete them again. Two sketches give the size of their join and the distance between their keys'
+frequencies, and one sketch gives its table's skew. Every estimate comes with an error margin. The
+method is known as Fast-AGMS.
+
+The way that a sketch keeps its counts is proved, and the accuracy of its estimates is only tested.
+[The last section](#whats-proved-and-whats-only-tested) says what that covers.
+
+## Estimating a join
+Add the package to your program with `stet add PATH_TO_THIS_FOLDER local/joinsize`. Then make a sketch
+of each table, insert its keys, and ask for the size of their join.
 
 ```stet
 import local/joinsize { Shape, Sketch }
@@ -27,43 +33,103 @@ fn main() {
 }
 ```
 
-demo/main.stet is a longer example, which `stet run demo/main.stet` builds and runs.
-
-## Calls
-| Call | What it does | Fails with |
-|-|-|-|
-| `Sketch(Shape { seed, rows, buckets })` | Makes an empty sketch, by default with 9 rows of 4,096 buckets | |
-| `Shape.for_margin(seed, 0.02)` | Chooses the buckets for a margin of 2% (see below), or any other above 0 and up to 1. It returns none if there would be over 2^32 | |
-| `insert(key, count)`, `delete(key, count)` | Adds or removes copies of a key that's text or bytes. The count is 1 by default, and can't be negative | `Overflow` |
-| `insert_int`, `delete_int` | The same for an Int. The keys 42 and "42" are different | `Overflow` |
-| `track(key, frequency)`, `track_int` | Counts a key exactly from now on, and takes its frequency so far out of the counters. That may be negative. A frequency replaces a tracked key's count, even if it's 0. With none, an untracked key starts at 0, and a tracked key is left as it is | `Overflow` |
-| `release(key)`, `release_int` | Puts a tracked key's count back into the counters. It does nothing to any other key | `Overflow` |
-| `tracked_keys()` | Lists each tracked `key`, as `:number(n)` or `:bytes(list)`, with its `count`. Numbers come first, and each kind is in ascending order | |
-| `frequency(key)`, `frequency_int` | Estimates one key's frequency. A tracked key's is its count, with a margin of 0 | |
-| `hot_keys(candidates)` | Returns each untracked `key` whose frequency is distinguishable from zero, once, with its `estimate`. The largest comes first, ignoring sign, and ties keep their order. The list can be of text, bytes or Ints | |
-| `merge(other)` | Adds another sketch's stream, so that a table can be sketched in parts. Both have to track the same keys | `Mismatch`, `TrackingMismatch { key }`, `Overflow` |
-| `shrunk_to(rows, buckets)` | Returns a smaller sketch of the same stream, and leaves this one as it is. The new number of buckets has to divide the old | `CannotShrink { ours, wanted, reason }` |
-| `join_size(other)` | Estimates the number of pairs with equal keys | `Mismatch` |
-| `self_join_size()` | Estimates the sum of the squared frequencies | |
-| `skew()` | Estimates how often a random item's key occurs, which is 1 if no key repeats. It's none unless the total is positive, and has no such meaning if any key's frequency is negative | |
-| `distance(other)` | Estimates the Euclidean distance between the frequencies | `Mismatch` |
-| `shape`, `total`, `counters(row)` | The seed and size, the exact number of insertions less deletions, and one row's counters | |
-| `bytes.encode(sketch)`, `bytes.try_decode<Sketch>(saved)` | Saves and loads a sketch and its tracked keys, after `import bytes`. There's no checksum, so damaged bytes usually still load | |
-
 An estimate is `:about(interval)`, or `:indistinguishable_from_zero(interval)` if it's no further
 from zero than its margin. An interval has a `value` and a `margin`, which are floats, and the methods
 `low()`, `high()` and `has(x)`. `estimate.interval()` returns it whatever the label. An estimate
-prints rounded to suit its margin. With a margin of 0, it prints a plain decimal that reads back as
-exactly its value, as in "1.6666666666666667 ± 0".
+prints rounded to suit its margin, and isn't rounded if the margin is 0, as in
+"1.6666666666666667 ± 0".
+
+In this folder, `stet run demo/first_join.stet` runs that example, and demo/main.stet is a longer one.
+
+## Calls
+A key is text or bytes. For a key that's an Int, use `insert_int`, `delete_int`, `frequency_int`,
+`track_int` and `release_int`. The keys 42 and "42" are different.
+
+| Call | What it does | Fails with |
+|-|-|-|
+| `Sketch(Shape { seed, rows, buckets })` | Makes an empty sketch, by default of 9 rows of 4,096 buckets | |
+| `Shape.for_margin(seed, 0.02)` | Chooses a size for a [margin](#margins), here of 2% | |
+| `insert(key, count)`, `delete(key, count)` | Adds or removes copies of a key, by default one | `Overflow` |
+| `join_size(other)` | Estimates the number of pairs with equal keys | `Mismatch` |
+| `self_join_size()` | Estimates the sum of the squared frequencies | |
+| `skew()` | Estimates how often a random item's key occurs | |
+| `distance(other)` | Estimates the Euclidean distance between the frequencies | `Mismatch` |
+| `frequency(key)` | Estimates one key's frequency | |
+| `hot_keys(candidates)` | Finds the [hot keys](#hot-keys) among some candidates | |
+| `track(key, frequency)`, `release(key)` | Starts or stops [counting a key exactly](#tracking-a-key) | `Overflow` |
+| `tracked_keys()` | Lists the tracked keys and their counts | |
+| `merge(other)` | Adds another sketch's keys, such as another part of the table | `Mismatch`, `TrackingMismatch`, `Overflow` |
+| `shrunk_to(rows, buckets)` | Returns a [smaller sketch](#shrinking) of the same table | `CannotShrink` |
+| `shape`, `counters(row)` | Give the seed and size, and one row's counters | |
+| `total` | Gives the exact number of insertions less deletions | |
+| `bytes.encode(sketch)`, `bytes.try_decode<Sketch>(saved)` | Save and load a sketch, after `import bytes` | |
+
+- **A call that fails changes nothing.** `Mismatch` means that the two seeds or sizes differ, and
+  `Overflow` that a counter, a count or the total wouldn't fit in 64 bits.
+- **An argument that's out of range panics,** since it's a mistake in the calling program. That covers
+  a negative count to insert or delete, and a size, a row, a confidence or a wanted margin. Use
+  `Count.of`, `Dimension.of`, `Confidence.of` or `Fraction.of` on a number that comes from outside.
+- **A skew is 1 if no key repeats.** It's none unless the total is positive, and it has no such meaning
+  if any key's frequency is negative.
+- **Saved bytes have no checksum,** so damaged ones usually still load.
 
 With the default shape, an insertion took 60 to 110 ns and a join's estimate about 0.1 ms, on one core
 of a Xeon server. With 10,000 keys tracked, an insertion took 1.2 to 1.8 times as long. Searching a
 million candidates took 0.4 s, and shrinking a million counters 2 to 50 ms.
 
+## Margins
+The true answer is within the margin for at least 99% of seeds. For another level, pass an estimate
+`confidence: 0.9`, or any number between 0 and 1. The bound holds however skewed the keys are, so
+the real error is usually far smaller. margins.stet has the reasoning. If you track keys, give their
+true counts, and choose them as [Hot keys](#hot-keys) says. A margin doesn't cover rounding the answer
+to a float, so even with a margin of 0, only about 16 digits are exact.
+
+- **A join's margin is a share of sqrt(A × B),** where A and B are the two self-join sizes, and not
+  of the join's own size. It's 6.4% with the default shape, and four times the buckets about halve
+  it. So a small join of large or skewed tables is indistinguishable from zero, and `high()` is then
+  the number to plan with. Keys that both sides track are left out of A and B.
+- **An untracked key's frequency has the margin of a join with one copy of it,** which is the same
+  share of sqrt(A), leaving out all the tracked keys.
+- **`Shape.for_margin` chooses the buckets for any share above 0 and up to 1.** It returns none if there
+  would be over 2^32 of them.
+- **A fine margin takes a lot of memory.** Each bucket of each row takes 8 bytes. With the default
+  rows and confidence, a margin of 1% takes 11 MB, 0.1% takes 1 GB and 0.01% takes 108 GB.
+- **A sketch that's too small for the confidence has an infinite margin.** With the default rows and
+  confidence, a join needs at least 15 buckets.
+- **The keys mustn't depend on the seed.** If someone might choose keys to mislead you, pick the seed
+  at random and keep it, and the sketches, from them.
+- **Don't make seeds by multiplying by a golden-ratio constant,** such as 0x9e3779b97f4a7c15 or
+  0x61c8864680b583eb. Such seeds can share rows, and under one of them, 2691343689449507777, Int keys
+  with the same low 32 bits count as one key. Use a random seed, or plain ones such as 1, 2 and 3.
+
 ## Hot keys
 One hot key can make an estimate useless. If a guest customer has a tenth of 2.2 million orders, their
 join with 200,000 customers is "indistinguishable from zero (3112240 ± 6355921)". With that one key
 tracked on both sides, it's 2193632 ± 126942.
+
+### Tracking a key
+`track(key, frequency)` counts a key exactly from now on, and takes its frequency so far, which may be
+negative, out of the counters. From then on, `frequency(key)` is its count, with a margin of 0.
+`release(key)` puts the count back into the counters, and does nothing if the key isn't tracked.
+
+- **Track a key on both sides.** In a join or a distance, keys that both sides track contribute
+  exactly, and only the rest give a margin. A key that only one side tracks is treated as if released.
+  A self-join and a skew use all of a sketch's tracked keys.
+- **A wrong starting count gives wrong answers,** and no margin shows it. The count is taken on trust,
+  so use the exact frequency of what the sketch holds so far, and never the estimate. To mend one,
+  track the key again with the right count, or release it, which undoes any count.
+- **A frequency replaces a tracked key's count, even if it's 0.** If you give none, a tracked key is
+  left as it is, and any other key starts at 0.
+- **Sketches can only be merged if they track the same keys.** Otherwise `TrackingMismatch { key }`
+  names one that only one side tracks.
+
+`tracked_keys()` lists each `key`, as `:number(n)` or `:bytes(list)`, with its `count`. Numbers come
+first, and each kind is in ascending order.
+
+### Finding the keys to track
+`hot_keys` takes a list of text, bytes or Ints. It returns each untracked `key` whose frequency is
+distinguishable from zero, once, with its `estimate`. The largest comes first, ignoring sign, and ties
+keep their order.
 
 **The margins hold if the keys to track were chosen without reading any sketch that has the same
 seed.** A sketch can't tell how its keys were chosen, so that's up to you.
@@ -138,17 +204,12 @@ fn main() {
   size, and each of the table's insertions and deletions is made twice. Take no estimates from it,
   since its own keys were chosen by reading it.
 - **Keys that you already know, or pick from a sample alone, need no second sketch.** Just track them.
-- **Track a key on both sides.** In a join or a distance, keys that both sides track contribute
-  exactly, and only the rest give a margin. A key that only one side tracks is treated as if released.
-  A self-join and a skew use all of a sketch's tracked keys.
-- **A wrong starting count gives wrong answers,** and no margin shows it. The count is taken on trust,
-  so use the exact frequency of what the sketch holds so far, and never the estimate. To mend one,
-  track the key again with the right count, or release it, which undoes any count.
 
 ## Shrinking
 Sketches of different sizes can't be compared, and nothing is shrunk unless you ask. `shrunk_to` gives
 the sketch that you'd have had by building it at the smaller size, so the table needn't be read again.
-It has the same seed, total and tracked keys, and the wider margins of its new size.
+It has the same seed, total and tracked keys, and the wider margins of its new size. The sketch that
+you started from is left as it is.
 
 ```stet
 import local/joinsize { Shape, Sketch }
@@ -184,105 +245,61 @@ seldom gives one, so round its buckets up, as above. If neither of two sketches'
 other's, both can still be shrunk to a common divisor, though that may be too few to be of use. Any
 smaller number of rows will do.
 
-## Margins
-The true answer is within the margin for at least 99% of seeds. For another level, pass an estimate
-`confidence: 0.9`, or any number between 0 and 1. The bound holds however skewed the keys are, so
-the real error is usually far smaller. margins.stet has the reasoning. If you track keys, give their
-true counts, and choose them as [Hot keys](#hot-keys) says. A margin doesn't cover rounding the answer
-to a float, so even with a margin of 0, only about 16 digits are exact.
+## What's proved, and what's only tested
+**The counting is proved.** Deleting what you've just inserted restores the sketch, and a change that
+would overflow is refused and leaves the sketch as it was. Sketches with different seeds or sizes are
+never compared, and a saved sketch loads as it was. An estimate is labeled as indistinguishable from
+zero exactly when it's no further from zero than its margin.
 
-- **A join's margin is a share of sqrt(A × B),** where A and B are the two self-join sizes, and not
-  of the join's own size. It's 6.4% with the default shape, and four times the buckets about halve
-  it. So a small join of large or skewed tables is indistinguishable from zero, and `high()` is then
-  the number to plan with. Keys that both sides track are left out of A and B.
-- **An untracked key's frequency has the margin of a join with one copy of it,** which is the same
-  share of sqrt(A), leaving out all the tracked keys.
-- **A fine margin takes a lot of memory.** Each bucket of each row takes 8 bytes. With the default
-  rows and confidence, a margin of 1% takes 11 MB, 0.1% takes 1 GB and 0.01% takes 108 GB.
-- **A sketch that's too small for the confidence has an infinite margin.** With the default rows and
-  confidence, a join needs at least 15 buckets.
-- **The keys mustn't depend on the seed.** If someone might choose keys to mislead you, pick the seed
-  at random and keep it, and the sketches, from them.
-- **Don't make seeds by multiplying by a golden-ratio constant,** such as 0x9e3779b97f4a7c15 or
-  0x61c8864680b583eb. Such seeds can share rows, and under one of them, 2691343689449507777, Int keys
-  with the same low 32 bits count as one key. Use a random seed, or plain ones such as 1, 2 and 3.
+**The accuracy is only tested.** No proof says that an estimate is close to the truth, that a margin
+holds as often as its confidence says, or that anything prints correctly.
 
-## What's proved
-The proofs cover the counters and counts, and how an estimate is put together from them. They don't
-show that an estimate is close to the truth, or that it's printed correctly.
+The rest of this section gives the details. The claims on one call are in joinsize.stet, and those on
+several calls are in laws/. `stet prove` proves them, and `stet test --scripts` runs the tests.
 
-**Changes**
-- An insertion or a deletion moves the total by its count. It also moves one counter in each row, or
-  for a tracked key, just that key's count.
-- Tracking or releasing a key moves its counters by the change in its count, and leaves the total
-  alone. A merge adds the matching counters, counts and totals.
-- With no frequency, tracking is never refused. It starts an untracked key at 0, and changes nothing
-  if the key is already tracked.
-- A change is refused as an overflow exactly when a counter, a count or the total wouldn't fit in 64
-  bits. A refused change leaves the sketch as it was.
-- Starting from an empty sketch, no insertion or deletion is refused while all their counts add up to
-  less than 2^63. Nor are deletions that undo the latest insertions in reverse order.
-- `join_size`, `distance` and `merge` fail with `Mismatch` exactly when the seeds or sizes differ.
-  Otherwise a merge fails with `TrackingMismatch` exactly when only one side tracks some key, and
-  names such a key.
-- A shrunk sketch has the size that was asked for, and the same seed, total, tracked keys and counts.
-  Asking for the same size gives an equal sketch. The original never changes.
-- Shrinking is refused exactly for the [three reasons](#shrinking) above, with the reason and both
-  shapes.
+### Proved
+- **Changes.** Inserting, deleting, tracking, releasing and merging move just the counters, counts and
+  total that they should, by the right amounts. Each is refused as an overflow exactly when one of those
+  wouldn't fit, and a refusal changes nothing.
+- **Room.** From an empty sketch, no insertion or deletion is refused while their counts add up to less
+  than 2^63. Nor are deletions that undo the latest insertions in reverse order, in any sketch.
+  Tracking a key with no frequency is never refused, and changes nothing if it's already tracked.
+- **Undoing and order,** if no call is refused and no key is tracked or released in between. Deleting
+  what was inserted restores the whole sketch, and the same insertions and deletions give the same
+  sketch in any order.
+- **Tracking,** if no call is refused and there's no merge in between. A key's count is its latest
+  starting count plus its own insertions, less its deletions. Releasing every key leaves the sketch that
+  you'd have had without tracking.
+- **Refusals.** Two sketches are a mismatch exactly when their seeds or sizes differ, or in a merge,
+  their tracked keys. Shrinking is refused exactly for the [three reasons](#shrinking) above.
+- **Shrinking,** if no call is refused. It gives the very sketch that the same insertions, deletions,
+  tracking and releasing make at the smaller size, and merging shrunk sketches gives their shrunk merge.
+- **Estimates.** Each comes from the median of all the rows, or from a tracked key's count. Its margin
+  is worked out from those medians, the sketch's size and your confidence, and decides its label.
+- **Searching.** `hot_keys` returns just the untracked candidates whose frequency is labeled `:about`,
+  once each, with that estimate.
+- **Saving and hashes.** Loading what this release saved gives the same sketch, and equal sketches save
+  the same bytes. A key's counter and sign follow the formulas in hashing.stet's claims.
+- **Panics.** No call panics, given arguments in their stated ranges and enough memory.
 
-**Several calls in a row,** provided that none of them is refused
-- Inserting keys and then deleting them, in any order, restores the whole sketch, if no key is tracked
-  or released in between.
-- The same insertions and deletions give the same sketch in any order.
-- A tracked key's count is its starting count plus its insertions, less its deletions, until it's
-  released, given a new count or merged. Nothing that's done to another key moves it.
-- Releasing every tracked key leaves the sketch that you'd have had without tracking, whatever counts
-  you gave. With merges along the way, that's only tested.
-- After any insertions, deletions, tracking and releasing, shrinking gives the very sketch that those
-  calls make at the smaller size. Merging two shrunk sketches gives what shrinking their merge does.
+`stet prove` lists the four loop invariants of `hot_keys` as "Not proved, since this program doesn't
+build their code". That takes nothing from the list above. The line is about the examples that never
+call `hot_keys`. `stet prove proved.stet` proves the invariants, and the claims that rest on them, for
+Ints and for text and bytes, owned or borrowed.
 
-**Estimates**
-- A join or a self-join is estimated from the median of all the rows' sums, a distance from the root
-  of such a median, and a skew from the self-join over the total. If most of the sums are in some
-  range, so are the middle one or two, however wild the rest are. Working out each row's sum is only
-  tested. So are treating a key that only one side tracks as released, and adding the exact part from
-  tracked keys.
-- A tracked key's frequency is its count, with a margin of 0, and any other's is a median across all
-  the rows. Reading its counter and sign in a row is only tested.
-- Each margin is worked out from those medians, the sketch's own rows and buckets, and the confidence
-  that was asked for. The formulas, in margins.stet, are only tested.
-- An estimate is labeled `:about` exactly when it's further from zero than its margin.
-- `hot_keys` returns every untracked candidate whose frequency is labeled `:about`, with that estimate.
-  It returns no key twice, and none that's tracked or labeled otherwise. Their order, and turning a
-  candidate into a key, are only tested.
-
-**Hashes, saving and panics**
-- A key's counter and sign always follow the formulas in hashing.stet's claims, which use SipHash-1-3
-  and SplitMix64. The proof doesn't say that they're good hashes, or that nobody has edited the
-  formulas.
-- Loading the bytes that this release saved gives the same sketch back, with its tracked keys. Equal
-  sketches save the same bytes, in whatever order their keys were tracked.
-- No call panics, given arguments in their stated ranges and enough memory.
-
-## What's only tested
-- How often the margins hold. Estimates are compared with exact counts of uniform, skewed and signed
-  streams over many seeds, and of two million keys with one seed. No proof covers a probability. That
-  includes the rounds of tracking above, which are demo/hot_keys.stet. Its tests check every round, with
-  1 to 16 rows, on tables with many keys that are only just hot enough to find.
-- The rows' sums and the margins' formulas. tests/model.tests compares every estimate with a plain
-  model, on up to 130 rows that disagree with each other, and works each margin back to its risk.
-- The exact part of an estimate, against big integers, and the estimates of sketches that track keys,
-  against the model in tests/tracking_model.tests.
-- That no deletion is refused, in any order and up to the largest total, while no key's frequency is
-  negative and none is tracked.
-- That the hashes spread keys evenly, that the rows are independent, and that every part of a key
-  and of a seed counts.
-- That saved sketches still load and agree with new ones. The tests hold one sketch's bytes, and
-  counters that a separate implementation of the hashes worked out.
-- That saved counters which don't fit their shape, or a key that's saved twice, are refused.
-- The number of buckets that `Shape.for_margin` chooses, an interval's `low()` and `high()`, the
-  defaults and ranges of arguments, the order of `tracked_keys()`, and the printed forms.
-
-A negative count, or a size, row, confidence or wanted margin that's out of range, is a mistake in
-the calling program, and panics. Use `Count.of`, `Dimension.of`, `Confidence.of` or `Fraction.of` on
-a number that comes from outside.
+### Only tested
+- **How often the margins hold.** Estimates are compared with exact counts of uniform, skewed and signed
+  streams over many seeds, and of two million keys with one seed. The rounds of tracking above are
+  checked after every round, with 1 to 16 rows.
+- **The arithmetic inside an estimate** is compared with plain models. That covers each row's sum,
+  reading a key's counter and sign, the margins' formulas, the exact part from tracked keys, and
+  treating a key that only one side tracks as released.
+- **The hashes** are tested to spread keys evenly, to keep the rows independent, and to use every part of
+  a key and a seed. The proof doesn't say that their formulas are good, or that nobody has edited them.
+- **Older sketches** are tested to load and to agree with new ones. Saved counters that don't fit their
+  shape, and a key that's saved twice, are tested to be refused.
+- **Two wider rules** are tested. Releasing every key undoes tracking even after a merge. No deletion is
+  refused, in any order, while no key's frequency is negative and none is tracked.
+- **The smaller things** that are tested are turning a candidate into a key, the order of `hot_keys` and
+  `tracked_keys()`, the buckets that `Shape.for_margin` chooses, an interval's `low()` and `high()`,
+  the defaults and ranges of arguments, and the printed forms.
